@@ -1,0 +1,25 @@
+# Notes
+
+## Open questions about the spec
+- **Is "lift it five places" exact?** It's taken as "at least five", counted from the item's place in
+  the ranking that was passed in. So a lift whose place is pinned lands just above it, and both are
+  honored. An item with fewer than five places above it has to reach the top.
+- **Does an instruction that yields still count for something?** It's taken to have no effect at
+  all. A pin that loses third place doesn't get fourth, and a lift to a top place that's pinned
+  doesn't get second.
+- **Which of two equal priorities wins?** The one that's earlier in the caller's list.
+- **What about an instruction that no list could meet,** such as keeping an item out of the top ten
+  of eight? None of the spec's three outcomes is true of it, so it gets a fourth, `impossible`.
+- **May the ranking hold an item twice?** It's refused, since an instruction couldn't say which one
+  it means.
+
+## Rules that must always hold
+1. I get back exactly the items that I passed in: none lost, none added, none repeated.
+2. Items that no instruction touches stay in the order that they were ranked in.
+3. If I'm told that an instruction was honored, it's true of the list that I got.
+4. An instruction yields only when it can't hold together with stronger ones that were honored. So
+   of two pins for one place, the higher priority wins.
+5. Every instruction gets one outcome, and it's called absent exactly when it names an item that
+   isn't in the ranking.
+6. An instruction that isn't honored changes nothing.
+7. What I'm told about an item's place is true of the list that I got.
