@@ -1,0 +1,186 @@
+// Decides whether pieces of several sizes all fit in a row of slots, each starting in its window.
+//
+// That's NP-complete, since pins cut the row into bins. So this is a search, which fills the row
+// from the top and backs out of dead ends. Each dead end yields a jam: some pieces that can't all
+// fit from that slot on, even with no others about. On the way back, only a choice that could
+// loosen the jam is tried again. If every piece has size 1, none could.
+
+import bitset { BitSet }
+
+import ./rule { Window }
+
+// The id is the caller's own name for the piece.
+pub data Piece { id: Size, size: Size, starts: Window } where size >= 1
+
+// Returns the ids of some pieces that can't all fit from slot `from` on, or none if every piece
+// fits. Slots may be left empty.
+pub fn find_jam(pieces: [Piece], from: Int) -> List<Size>? {
+  var search = Search(pieces)
+  jam = try search.run(from)
+  jam.list().map(index => search.pieces[index].id)
+}
+
+// Here a piece is known by its index in `pieces`. It has arrived once the search has reached its
+// window, and is ready from then until it's placed.
+type Search {
+  // By size, and then most urgent first.
+  pieces: List<Piece>,
+  // The pieces in the order that they arrive, and how many of them have.
+  arrivals: List<Size>,
+  arrived: Size = 0,
+  // The pieces that can only start in one slot, in the same order.
+  walls: List<Size>,
+  ready: BitSet = BitSet(),
+  unplaced: BitSet,
+  jams_by_slot: Map<Int, List<BitSet>> = Map(),
+}
+
+// The choice of what starts in one slot.
+type Choice {
+  slot: Int,
+  // The most urgent ready piece of each size, most urgent first. No other needs trying, since it
+  // could swap places with one of these.
+  candidates: List<Size>,
+  next_wall: Size?,
+  placed: Size? = none,
+  tried: List<Size> = [],
+  // The first slot that any try has left free, and the jams that the tries have led to.
+  soonest_free: Int? = none,
+  jam: BitSet = BitSet(),
+}
+
+fn Search.new(unsorted: [Piece]) -> Search {
+  pieces = unsorted.sorted_by(piece => (piece.size, piece.starts.last))
+  var arrivals: List<Size> = List.filled_by(pieces.size, index => Size(index))
+  arrivals.sort_by_int(index => pieces[index].starts.first)
+  walls = arrivals.filter(index => pieces[index].starts.is_one_slot())
+  unplaced = BitSet.of(arrivals)
+  Search { pieces, arrivals, walls, unplaced }
+}
+
+// The path is a list, since it can be deeper than the call stack.
+fn Search.run(edit self, from: Int) -> BitSet? {
+  var path = List<Choice>(), slot = from
+  while not @unplaced.is_empty() {
+    @move_to(slot)
+    fresh = @choice_at(slot)
+    var jam = @known_jam(fresh)
+    if jam is none { path.push(fresh) }
+
+    loop {
+      edit choice = path.last() else return jam
+      if jam is some(found) { @take_back(edit choice, found) }
+      if @try_next(edit choice) is some(free_slot) {
+        slot = free_slot
+        break
+      }
+
+      jam = @give_up(choice)
+      _ = path.pop()
+    }
+  }
+
+  none
+}
+
+// Brings `ready` up to date, going either way.
+fn Search.move_to(edit self, slot: Int) {
+  while @arrived < @arrivals.size and @arrival_of(@arrivals[@arrived]) <= slot {
+    @ready.add(@arrivals[@arrived])
+    @arrived += 1
+  }
+
+  while @arrived > 0 and @arrival_of(@arrivals[@arrived - 1]) > slot {
+    @arrived -= 1
+    @ready.remove(@arrivals[@arrived])
+  }
+}
+
+fn Search.arrival_of(self, piece: Size) -> Int { @pieces[piece].starts.first }
+
+fn Search.choice_at(self, slot: Int) -> Choice {
+  var candidates = List<Size>(), from = 0
+  while @ready.first_from(from) is some(piece) {
+    candidates.push(piece)
+    from = @pieces.partition_point(other => other.size <= @pieces[piece].size)
+  }
+
+  candidates.sort_by(piece => @pieces[piece].starts.last)
+  next_wall = @walls.get(@walls.partition_point(wall => @arrival_of(wall) <= slot))
+  Choice { slot, candidates, next_wall }
+}
+
+// Returns a piece that has missed its window, or a jam that another path has met at this slot.
+fn Search.known_jam(self, choice: Choice) -> BitSet? {
+  if choice.candidates.first() is some(piece) and @pieces[piece].starts.last < choice.slot {
+    return BitSet.of([piece])
+  }
+
+  jams = try @jams_by_slot.get(choice.slot)
+  jams.first_where(jam => @unplaced.has_all(jam))
+}
+
+// Places the next candidate that's worth a try, or else leaves a gap until a piece arrives. Returns
+// the slot that's then the first free one, or none if nothing is left to try.
+fn Search.try_next(edit self, edit choice: Choice) -> Int? {
+  is_worth_ending_sooner = @is_worth_ending_sooner(choice)
+  choice.placed = choice.candidates.first_where(piece => {
+    not choice.tried.has(piece)
+      and @wall_in_way(choice, piece) is none
+      and (is_worth_ending_sooner or @stands_for_jammed(choice, piece))
+  })
+
+  var free_slot = choice.slot
+  if choice.placed is some(piece) {
+    choice.tried.push(piece)
+    @ready.remove(piece)
+    @unplaced.remove(piece)
+    free_slot += @pieces[piece].size
+  } else if is_worth_ending_sooner {
+    free_slot = @arrival_of(@arrivals[@arrived])
+  } else {
+    return none
+  }
+
+  choice.soonest_free = min(free_slot, choice.soonest_free else free_slot)
+  free_slot
+}
+
+// Whether every try so far has kept a jammed piece waiting after it arrived.
+fn Search.is_worth_ending_sooner(self, choice: Choice) -> Bool {
+  soonest_free = choice.soonest_free else return true
+  choice.jam.iter().any(piece => choice.slot < @arrival_of(piece) < soonest_free)
+}
+
+// Whether a jammed piece is ready, and is this candidate's size.
+fn Search.stands_for_jammed(self, choice: Choice, candidate: Size) -> Bool {
+  choice.jam.iter_from(candidate).first_where(piece => @ready.has(piece)) is some(jammed)
+    and @pieces[jammed].size == @pieces[candidate].size
+}
+
+fn Search.wall_in_way(self, choice: Choice, candidate: Size) -> Size? {
+  wall = try choice.next_wall
+  if choice.slot + @pieces[candidate].size > @arrival_of(wall) { wall } else { none }
+}
+
+fn Search.take_back(edit self, edit choice: Choice, jam: BitSet) {
+  @move_to(choice.slot)
+  if choice.placed is some(piece) {
+    @ready.add(piece)
+    @unplaced.add(piece)
+  }
+
+  choice.jam.add_all(jam)
+}
+
+// Returns the jam of a choice that has nothing left to try, and remembers it. To be a jam with no
+// other pieces about, it has to include whatever kept its own pieces from being tried.
+fn Search.give_up(edit self, choice: Choice) -> BitSet {
+  var jam = choice.jam
+  for piece in choice.candidates {
+    if @stands_for_jammed(choice, piece) { jam.add(@wall_in_way(choice, piece) else piece) }
+  }
+
+  @jams_by_slot.get_or_insert(choice.slot, []).push(jam)
+  jam
+}
