@@ -1,5 +1,6 @@
 // Joins the items that rules keep together into blocks, and works out where each block may start.
 
+import ./packing { Piece }
 import ./rule { Rule, Window }
 
 // Items that take consecutive slots, in this order. An item that's tied to no other is a block of
@@ -9,6 +10,15 @@ pub data Block { ranks: List<Size>, starts: Window }
 pub fn Block.size(self) -> Size { @ranks.size }
 
 pub fn Block.head(self) -> Size { @ranks[0] }
+
+// Returns a piece for each block, whose id is the block's index.
+pub fn pieces_of(blocks: [Block]) -> List<Piece> {
+  List.filled_by(blocks.size, id => Piece {
+    id,
+    size: blocks[id].size(),
+    starts: blocks[id].starts,
+  })
+}
 
 // The rules on these items can't all hold, whatever becomes of the other rules.
 pub data Clash { ranks: List<Size> }

@@ -1,8 +1,8 @@
 fn inside(rank: Size, first: Int, last: Int) -> Rule {
-  Rule { rank, demand: :inside(Window { first, last }) }
+  Rule { source: 0, rank, demand: :inside(Window { first, last }) }
 }
 
-fn after(rank: Size, leader: Size) -> Rule { Rule { rank, demand: :after(leader) } }
+fn after(rank: Size, leader: Size) -> Rule { Rule { source: 0, rank, demand: :after(leader) } }
 
 test "a chain becomes one block, which has to end inside the list" {
   expect join([after(1, 4), after(4, 7), after(1, 4)], 10)

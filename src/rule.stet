@@ -21,4 +21,5 @@ pub fn Window.intersection(self, other: Window) -> Window {
 // An item has to be in one of some slots, or directly after the item of some rank.
 pub type Demand = inside(Window) | after(Size)
 
-pub data Rule { rank: Size, demand: Demand }
+// `source` is the index of the instruction that the rule came from.
+pub data Rule { source: Size, rank: Size, demand: Demand }

@@ -1,0 +1,34 @@
+import ./rule { Demand, Window }
+
+fn inside(first: Int, last: Int) -> Demand { :inside(Window { first, last }) }
+
+// Each row is a rank and a demand on it, for a list of ten.
+fn losers(rows: [(Size, Demand)]) -> List<(Size, List<Size>)> {
+  rules = List.filled_by(rows.size, source => {
+    (rank, demand) = rows[source]
+    Rule { source, rank, demand }
+  })
+
+  settle(rules, 10).winners.map((loser, winners) => (loser, winners))
+}
+
+test "a stronger rule makes room for a weaker one if it can" {
+  expect losers([(5, inside(0, 1)), (6, inside(0, 0))]).is_empty()
+}
+
+test "a rule yields to all that it takes to shut it out, and to no others" {
+  expect losers([(5, inside(0, 1)), (5, inside(0, 7)), (6, inside(0, 1)), (7, inside(1, 1))])
+    == [(3, [0, 2])]
+}
+
+test "a rule that has yielded stands in nobody's way" {
+  expect losers([(5, inside(0, 0)), (5, inside(1, 1)), (6, inside(1, 1))]) == [(1, [0])]
+}
+
+test "the weakest link of a ring yields" {
+  expect losers([(1, :after(2)), (2, :after(3)), (3, :after(1))]) == [(2, [0, 1])]
+}
+
+test "a rule that no list could meet yields to none" {
+  expect losers([(1, inside(0, 0)), (1, inside(10, 10)), (1, :after(1))]) == [(1, []), (2, [])]
+}
