@@ -1,0 +1,86 @@
+// Builds the final list. From the top down, each slot goes to the best-ranked item that can have it
+// and still leave room for every block. Only a block's first item competes for a slot.
+
+import bitset { BitSet }
+
+import ./block { Block }
+import ./packing { Piece }
+
+// Returns the rank of the item in each slot. There has to be room for all the blocks.
+pub fn lay_out(blocks: [Block], size: Size) -> List<Size> {
+  var order = List<Size>(), loose = loose_ranks(blocks, size), waiting = Waiting(blocks, size)
+  while order.size < size {
+    rival = if order.size < waiting.last_chance { loose.last() } else { none }
+    next_block =
+      waiting.remove_first_to_start(order.size, id => { blocks[id].head() < (rival else size) })
+
+    if next_block is some(id) {
+      order.extend(blocks[id].ranks)
+    } else {
+      order.push(loose.pop() else panic("the blocks fit, so some item can take each slot"))
+    }
+  }
+
+  order
+}
+
+// Returns the ranks that are in no block, with the best last.
+fn loose_ranks(blocks: [Block], size: Size) -> List<Size> {
+  BitSet.of(blocks.flat_map(block => block.ranks)).complement(size).list().reversed()
+}
+
+// The blocks that aren't in the list yet.
+type Waiting {
+  // The best-ranked is first.
+  pieces: List<Piece>,
+  list_size: Size,
+  // The last slot from which they all still fit. Loose items can only have the slots before it.
+  last_chance: Int = 0,
+}
+
+fn Waiting.new(blocks: [Block], list_size: Size) -> Waiting {
+  pieces = block.pieces_of(blocks).sorted_by(piece => blocks[piece.id].head())
+  var waiting = Waiting { pieces, list_size }
+  waiting.postpone_last_chance()
+  waiting
+}
+
+// Pieces that don't fit from this slot on, or from any later one.
+type Jam { from: Int, ids: BitSet }
+
+// Removes the best-ranked block that can start in this slot and leave room for the rest, and
+// returns its id. It gives up at the first block that isn't wanted.
+fn Waiting.remove_first_to_start(edit self, slot: Int, is_wanted: fn(Size) -> Bool) -> Size? {
+  var jams = List<Jam>()
+  for at in 0..@pieces.size {
+    piece = @pieces[at]
+    if not is_wanted(piece.id) { break }
+    if not piece.starts.has(slot) { continue }
+
+    end = slot + piece.size
+    if jams.any(jam => jam.from <= end and not jam.ids.has(piece.id)) { continue }
+    if end > @last_chance
+        and packing.find_jam(@pieces[..at] + @pieces[at + 1..], end) is some(ids) {
+      jams.push(Jam { from: end, ids: BitSet.of(ids) })
+      continue
+    }
+
+    _ = @pieces.remove(at)
+    @last_chance = max(@last_chance, end)
+    @postpone_last_chance()
+    return piece.id
+  }
+
+  none
+}
+
+// A binary search. It tries the first slot at which a window closes first, since that's usually the
+// answer.
+fn Waiting.postpone_last_chance(edit self) {
+  var limit = @pieces.min_by(piece => piece.starts.last)?.starts.last else @list_size
+  var guess = limit
+  while @last_chance < limit {
+    if packing.find_jam(@pieces, guess) is none { @last_chance = guess } else { limit = guess - 1 }
+    guess = limit - (limit - @last_chance) / 2
+  }
+}
