@@ -1,0 +1,52 @@
+// Finds items in the caller's ranking, and turns instructions about them into rules.
+
+import ./instruction { Instruction }
+import ./rule { Demand, Rule, Window }
+
+// The ranking has the same item at both of these indexes. That's refused, since an instruction
+// couldn't say which of the two it means.
+pub data DuplicateItem { first: Size, second: Size }
+
+DuplicateItem is Shown {
+  fn text(self) -> LogLine {
+    "the ranking has the same item at indexes {@first} and {@second}"
+  }
+}
+
+pub type Ranking<Item: Key + Copy + Owned> { ranks: Map<Item, Size> }
+
+pub fn Ranking.new(items: [Item]) -> Ranking<Item> fails DuplicateItem {
+  var ranks = Map<Item, Size>()
+  for rank, item in items {
+    if ranks.get(item) is some(first) { fail DuplicateItem { first, second: rank } }
+    ranks[item] = rank
+  }
+
+  Ranking { ranks }
+}
+
+pub fn Ranking.rank_of(self, item: Item) -> Size? { @ranks.get(item) }
+
+// Returns none if the instruction names an absent item.
+pub fn Ranking.rule_for(self, instruction: Instruction<Item>, source: Size) -> Rule? {
+  rank = try @rank_of(instruction.item)
+  bottom = @ranks.size - 1
+  demand: Demand = match instruction.action {
+    :pin(place) => inside(place - 1, place - 1)
+    :lift(count) => inside(0, rank - min(count, rank))
+    :lower(count) => inside(rank + min(count, bottom - rank), bottom)
+    :keep_in_top(count) => inside(0, count - 1)
+    :keep_out_of_top(count) => inside(count, bottom)
+    :after(leader) => :after(try @rank_of(leader))
+  }
+
+  Rule { source, rank, demand }
+}
+
+fn inside(first: Int, last: Int) -> Demand { :inside(Window { first, last }) }
+
+pub fn Ranking.absent_items(self, instruction: Instruction<Item>) -> List<Item> {
+  var named: List<Item> = [instruction.item]
+  if instruction.action is :after(leader) { named.push_unique(leader) }
+  named.filter(item => @rank_of(item) is none)
+}
