@@ -1,6 +1,7 @@
 // Helpers for tests whose items are letters.
 
 import pins { Action, Arrangement, Instruction }
+import random { Rng }
 
 pub fn ask(item: Char, action: Action<Char>, priority: Int = 0) -> Instruction<Char> {
   Instruction { item, action, priority }
@@ -12,4 +13,22 @@ pub fn arranged(letters: Str, instructions: [Instruction<Char>]) -> Arrangement<
 
 pub fn spelled(arrangement: Arrangement<Char>) -> Text {
   arrangement.items.map(letter => "{letter}").join("")
+}
+
+// Priorities often tie, and now and then a letter is absent.
+pub fn random_instructions(edit rng: Rng, ranked: [Char], count: Size) -> List<Instruction<Char>> {
+  List.filled_by(count, _ => {
+    number = rng.below(ranked.size + 1)
+    action: Action<Char> = match rng.below(8) {
+      0 => :pin(number + 1)
+      1 => :lift(number / 2)
+      2 => :lower(number / 2)
+      3 => :keep_in_top(number)
+      4 => :keep_out_of_top(number)
+      else => :after(ranked[rng.below(ranked.size)])
+    }
+
+    letter = if rng.below(20) == 0 { '?' } else { ranked[rng.below(ranked.size)] }
+    ask(letter, action, rng.below(4) - 1)
+  })
 }
