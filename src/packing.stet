@@ -7,6 +7,7 @@
 
 import bitset { BitSet }
 
+import ./crowding { Deadlines }
 import ./rule { Window }
 
 // The id is the caller's own name for the piece.
@@ -30,6 +31,8 @@ type Search {
   arrived: Size = 0,
   // The pieces that can only start in one slot, in the same order.
   walls: List<Size>,
+  // This is filled in when it's first needed, since most searches never have to try again.
+  deadlines: Deadlines? = none,
   ready: BitSet = BitSet(),
   unplaced: BitSet,
   jams_by_slot: Map<Int, List<BitSet>> = Map(),
@@ -42,8 +45,7 @@ type Choice {
   // could swap places with one of these.
   candidates: List<Size>,
   next_wall: Size?,
-  placed: Size? = none,
-  tried: List<Size> = [],
+  tried: List<Move> = [],
   // The first slot that any try has left free, and the jams that the tries have led to.
   soonest_free: Int? = none,
   jam: BitSet = BitSet(),
@@ -58,25 +60,29 @@ fn Search.new(unsorted: [Piece]) -> Search {
   Search { pieces, arrivals, walls, unplaced }
 }
 
+// The search either goes on to the first free slot, or goes back with a jam.
+type Step = forward(Int) | back(BitSet)
+
 // The path is a list, since it can be deeper than the call stack.
 fn Search.run(edit self, from: Int) -> BitSet? {
-  var path = List<Choice>(), slot = from
+  var path = List<Choice>(), step = Step.forward(from)
   while not @unplaced.is_empty() {
-    @move_to(slot)
-    fresh = @choice_at(slot)
-    var jam = @known_jam(fresh)
-    if jam is none { path.push(fresh) }
-
-    loop {
-      edit choice = path.last() else return jam
-      if jam is some(found) { @take_back(edit choice, found) }
-      if @try_next(edit choice) is some(free_slot) {
-        slot = free_slot
-        break
+    match take step {
+      :forward(slot) => {
+        @move_to(slot)
+        var choice = @choice_at(slot)
+        step = if @known_jam(choice) is some(jam) { :back(jam) } else { @try_next(edit choice) }
+        if step is :forward(_) { path.push(choice) }
       }
-
-      jam = @give_up(choice)
-      _ = path.pop()
+      :back(jam) => {
+        var choice = path.pop() else return jam
+        @take_back(edit choice, jam)
+        step = @try_next(edit choice)
+        match step {
+          :forward(_) => path.push(choice)
+          :back(found) => @jams_by_slot.get_or_insert(choice.slot, []).push(found)
+        }
+      }
     }
   }
 
@@ -105,7 +111,8 @@ fn Search.choice_at(self, slot: Int) -> Choice {
     from = @pieces.partition_point(other => other.size <= @pieces[piece].size)
   }
 
-  candidates.sort_by(piece => @pieces[piece].starts.last)
+  // A tie goes to the larger piece, which saves the small ones for filling what's left of a gap.
+  candidates.sort_by(piece => (@pieces[piece].starts.last, -@pieces[piece].size))
   next_wall = @walls.get(@walls.partition_point(wall => @arrival_of(wall) <= slot))
   Choice { slot, candidates, next_wall }
 }
@@ -120,28 +127,38 @@ fn Search.known_jam(self, choice: Choice) -> BitSet? {
   jams.first_where(jam => @unplaced.has_all(jam))
 }
 
-// Places the next candidate that's worth a try, or else leaves a gap until a piece arrives. Returns
-// the slot that's then the first free one, or none if nothing is left to try.
-fn Search.try_next(edit self, edit choice: Choice) -> Int? {
-  is_worth_ending_sooner = @is_worth_ending_sooner(choice)
-  choice.placed = choice.candidates.first_where(piece => {
-    not choice.tried.has(piece)
-      and @wall_in_way(choice, piece) is none
-      and (is_worth_ending_sooner or @stands_for_jammed(choice, piece))
-  })
+fn Search.try_next(edit self, edit choice: Choice) -> Step {
+  move = @next_move(choice) else return :back(@jam_of_exhausted(choice))
+  if not choice.tried.is_empty() and @find_crowd(choice) is some(crowd) { return :back(crowd) }
+  :forward(@make(edit choice, move))
+}
 
-  var free_slot = choice.slot
-  if choice.placed is some(piece) {
-    choice.tried.push(piece)
-    @ready.remove(piece)
-    @unplaced.remove(piece)
-    free_slot += @pieces[piece].size
-  } else if is_worth_ending_sooner {
-    free_slot = @arrival_of(@arrivals[@arrived])
-  } else {
-    return none
+// Start a piece in the slot, or leave a gap until the next piece arrives.
+type Move = place(Size) | wait
+
+// Returns none if nothing else is worth a try.
+fn Search.next_move(self, choice: Choice) -> Move? {
+  is_worth_ending_sooner = @is_worth_ending_sooner(choice)
+  for piece in choice.candidates {
+    if choice.tried.has(:place(piece)) or @wall_in_way(choice, piece) is not none { continue }
+    if is_worth_ending_sooner or @stands_for_jammed(choice, piece) { return :place(piece) }
   }
 
+  if is_worth_ending_sooner { :wait } else { none }
+}
+
+// Returns the first slot that's free after the move.
+fn Search.make(edit self, edit choice: Choice, move: Move) -> Int {
+  free_slot = match move {
+    :place(piece) => {
+      @ready.remove(piece)
+      @unplaced.remove(piece)
+      choice.slot + @pieces[piece].size
+    }
+    :wait => @arrival_of(@arrivals[@arrived])
+  }
+
+  choice.tried.push(move)
   choice.soonest_free = min(free_slot, choice.soonest_free else free_slot)
   free_slot
 }
@@ -165,7 +182,7 @@ fn Search.wall_in_way(self, choice: Choice, candidate: Size) -> Size? {
 
 fn Search.take_back(edit self, edit choice: Choice, jam: BitSet) {
   @move_to(choice.slot)
-  if choice.placed is some(piece) {
+  if choice.tried.last() is some(:place(piece)) {
     @ready.add(piece)
     @unplaced.add(piece)
   }
@@ -173,14 +190,29 @@ fn Search.take_back(edit self, edit choice: Choice, jam: BitSet) {
   choice.jam.add_all(jam)
 }
 
-// Returns the jam of a choice that has nothing left to try, and remembers it. To be a jam with no
+// Returns the jam of a choice that has nothing left to try. To be a jam with no
 // other pieces about, it has to include whatever kept its own pieces from being tried.
-fn Search.give_up(edit self, choice: Choice) -> BitSet {
+fn Search.jam_of_exhausted(self, choice: Choice) -> BitSet {
   var jam = choice.jam
   for piece in choice.candidates {
     if @stands_for_jammed(choice, piece) { jam.add(@wall_in_way(choice, piece) else piece) }
   }
 
-  @jams_by_slot.get_or_insert(choice.slot, []).push(jam)
   jam
+}
+
+// Looks for a jam that would make any further try useless.
+fn Search.find_crowd(edit self, choice: Choice) -> BitSet? {
+  deadlines = @deadlines.take() else Deadlines(@pieces, @walls)
+  var units: List<Size> = [1]
+  for piece in choice.jam.iter() { units.push_unique(@pieces[piece].size) }
+
+  var crowd: BitSet? = none
+  for unit in units {
+    crowd = deadlines.find_crowd(@unplaced, choice.slot, unit)
+    if crowd is not none { break }
+  }
+
+  @deadlines = deadlines
+  crowd
 }

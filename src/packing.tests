@@ -53,3 +53,13 @@ test "a jam is found exactly when no way fits, and it doesn't fit by itself eith
 
   expect 5000 < jams < 15_000
 }
+
+// Without counting, each of these would take the search through some 2^40 subsets.
+test "forty sizes that are one slot short are refused at once" {
+  room = 40 * 41 / 2 - 1
+  by_deadline = List.filled_by(40, at => (Size(at + 1), 0, room - at - 1))
+  expect find_jam(pieces_of(by_deadline), 0)?.size == 40
+
+  by_wall = List.filled_by(40, at => (Size(at + 1), 0, room - 1))
+  expect find_jam(pieces_of(by_wall + [(1, room, room)]), 0)?.size == 41
+}
