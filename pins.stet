@@ -6,8 +6,10 @@ pub module
 import ./src/block
 import ./src/instruction
 import ./src/layout
+import ./src/order { Order }
 import ./src/ranking { Ranking }
-import ./src/settle
+import ./src/rule { Rule, is_named }
+import ./src/settle { Losses }
 
 pub type Place = instruction.Place
 pub type Count = instruction.Count
@@ -29,31 +31,79 @@ pub fn arrange<Item: Key + Copy + Owned>(
   ranked: [Item],
   instructions: [Instruction<Item>],
 ) -> Arrangement<Item> fails DuplicateItem {
-  ranking = Ranking<Item>.new(ranked)
-  rules =
-    List.filled_by(instructions.size, source => ranking.rule_for(instructions[source], source))
-
-  var by_strength = rules.filter_map(rule => rule)
-  by_strength.sort_with((a, b) => instructions[a.source].priority > instructions[b.source].priority)
-  settlement = settle.settle(by_strength, ranked.size)
-  blocks = block.join(settlement.honored, ranked.size) catch _ {
-    panic("honored rules don't clash")
+  claim fails == not ranked.all_distinct(item => item)
+  claim if succeeds { is_permutation(result.items, ranked) }
+  claim if succeeds { result.outcomes.size == instructions.size }
+  claim if succeeds {
+    every at, each in instructions {
+      (result.outcomes[at] is :absent(_)) == not each.names_only(ranked)
+    }
   }
 
-  order = layout.lay_out(blocks, ranked.size)
+  claim if succeeds {
+    every at, each in instructions {
+      if result.outcomes[at] is :honored { each.is_true_of(result.items, ranked) }
+    }
+  }
 
-  var outcomes = List<Outcome<Item>>()
-  for source, rule in rules {
-    outcomes.push(
-      if rule is none {
-        :absent(ranking.absent_items(instructions[source]))
-      } else if settlement.winners.get(source) is some(winners) {
-        if winners.is_empty() { :impossible } else { :yielded(winners) }
-      } else {
-        :honored
+  claim if succeeds {
+    every below in 0..ranked.size {
+      every above in 0..below {
+        is_touched(ranked[above], instructions, result.outcomes)
+          or is_touched(ranked[below], instructions, result.outcomes)
+          or comes_before(ranked[above], ranked[below], result.items)
       }
-    )
+    }
   }
 
-  Arrangement { items: order.map(rank => ranked[rank]), outcomes }
+  ranking = Ranking<Item>.new(ranked)
+  rules = ranking.rules_for(instructions)
+  losses = settle.settle(strongest_first(rules, instructions), ranked.size)
+  honored = rules.filter(rule => not losses.has(rule.source))
+  order = order_for(honored, ranked.size)
+  items = order.ranks.map(rank => ranked[rank])
+  outcomes = List.filled_by(instructions.size, source => {
+    outcome_of(ranking.absent_items(instructions[source]), losses, source)
+  })
+
+  prove every rank, item in ranked { items.find(item) == order.slots[rank] }
+  prove every rank, item in ranked {
+    if is_named(rank, honored) { is_touched(item, instructions, outcomes) }
+  }
+
+  Arrangement { items, outcomes }
+}
+
+// The sort is stable, so of two equal priorities the earlier instruction stays first.
+fn strongest_first<Item: Owned>(
+  take rules: List<Rule>,
+  instructions: [Instruction<Item>],
+) -> List<Rule> {
+  rules.sort_with((a, b) => instructions[a.source].priority > instructions[b.source].priority)
+  rules
+}
+
+fn order_for(honored: [Rule], size: Size) -> Order {
+  blocks = block.join(honored, size) catch _ { panic("honored rules don't clash") }
+  proposed = layout.lay_out(blocks, size)
+  Order.checked(proposed, size, honored) else panic("the layout keeps the package's promises")
+}
+
+fn outcome_of<Item: Owned>(take absent: List<Item>, losses: Losses, source: Size) -> Outcome<Item> {
+  if not absent.is_empty() { return :absent(absent) }
+  winners = losses.get(source) else return :honored
+  if winners.is_empty() { :impossible } else { :yielded(winners) }
+}
+
+// Whether an honored instruction names the item.
+spec fn is_touched<Item: Owned + Equal>(
+  item: Item,
+  instructions: [Instruction<Item>],
+  outcomes: [Outcome<Item>],
+) -> Bool {
+  any at, each in instructions { outcomes.get(at) is some(:honored) and each.names(item) }
+}
+
+spec fn comes_before<Item: Owned + Equal>(first: Item, second: Item, list: [Item]) -> Bool {
+  list.find(first) is some(above) and list.find(second) is some(below) and above < below
 }

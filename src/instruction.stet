@@ -32,3 +32,38 @@ pub type Outcome<Item: Owned> =
   | absent(List<Item>)
   // No list of these items meets it, as with a pin past the end.
   | impossible
+
+// The package's claims are written in these terms.
+
+pub spec fn Instruction.names<Item: Owned + Equal>(self, item: Item) -> Bool {
+  @item == item or (@action is :after(leader) and leader == item)
+}
+
+pub spec fn Instruction.names_only<Item: Owned + Equal>(self, items: [Item]) -> Bool {
+  items.has(@item) and if @action is :after(leader) { items.has(leader) } else { true }
+}
+
+// Whether it's true of a list that has its item at index `now`, if the ranking had it at `was`.
+pub spec fn Instruction.is_true_at<Item: Owned + Equal>(
+  self,
+  list: [Item],
+  was: Int,
+  now: Int,
+) -> Bool {
+  match @action {
+    :pin(place) => now + 1 == place
+    :lift(count) => was - now >= count or now == 0
+    :lower(count) => now - was >= count or now == list.size - 1
+    :keep_in_top(count) => now < count
+    :keep_out_of_top(count) => now >= count
+    :after(leader) => list.get(now - 1) is some(above) and above == leader
+  }
+}
+
+pub spec fn Instruction.is_true_of<Item: Owned + Equal>(
+  self,
+  list: [Item],
+  ranked: [Item],
+) -> Bool {
+  ranked.find(@item) is some(was) and list.find(@item) is some(now) and @is_true_at(list, was, now)
+}

@@ -16,8 +16,13 @@ DuplicateItem is Shown {
 pub type Ranking<Item: Key + Copy + Owned> { ranks: Map<Item, Size> }
 
 pub fn Ranking.new(items: [Item]) -> Ranking<Item> fails DuplicateItem {
+  claim fails == not items.all_distinct(item => item)
+  claim if succeeds { result.is_index_of(items) }
+
   var ranks = Map<Item, Size>()
   for rank, item in items {
+    invariant Ranking { ranks }.is_index_of(items[..rank])
+
     if ranks.get(item) is some(first) { fail DuplicateItem { first, second: rank } }
     ranks[item] = rank
   }
@@ -27,7 +32,24 @@ pub fn Ranking.new(items: [Item]) -> Ranking<Item> fails DuplicateItem {
 
 pub fn Ranking.rank_of(self, item: Item) -> Size? { @ranks.get(item) }
 
-// Returns none if the instruction names an absent item.
+// Returns a rule for each instruction that names no absent item, in the same order.
+pub fn Ranking.rules_for(self, instructions: [Instruction<Item>]) -> List<Rule> {
+  claim every rule in result {
+    rule.source < instructions.size and @rule_for(instructions[rule.source], rule.source) == rule
+  }
+
+  claim every source, each in instructions {
+    if @rule_for(each, source) is some(rule) { result.has(rule) }
+  }
+
+  var rules = List<Rule>()
+  for source, each in instructions {
+    if @rule_for(each, source) is some(rule) { rules.push(rule) }
+  }
+
+  rules
+}
+
 pub fn Ranking.rule_for(self, instruction: Instruction<Item>, source: Size) -> Rule? {
   rank = try @rank_of(instruction.item)
   bottom = @ranks.size - 1
@@ -49,4 +71,10 @@ pub fn Ranking.absent_items(self, instruction: Instruction<Item>) -> List<Item> 
   var named: List<Item> = [instruction.item]
   if instruction.action is :after(leader) { named.push_unique(leader) }
   named.filter(item => @rank_of(item) is none)
+}
+
+pub spec fn Ranking.is_index_of(self, items: [Item]) -> Bool {
+  @ranks.size == items.size
+    and (every rank, item in items { @ranks.get(item) == rank })
+    and every item, rank in @ranks { rank < items.size and items[rank] == item }
 }

@@ -1,6 +1,8 @@
 // What instructions ask of the final list, in numbers. An item is known by its rank, which is its
 // index in the ranking, and a slot is an index in the final list. Both count from 0.
 
+import bitset { BitSet }
+
 // The slots from `first` to `last`, both included. There are none if `first` is the greater.
 pub data Window { first: Int, last: Int }
 
@@ -23,3 +25,21 @@ pub type Demand = inside(Window) | after(Size)
 
 // `source` is the index of the instruction that the rule came from.
 pub data Rule { source: Size, rank: Size, demand: Demand }
+
+pub fn named_ranks(rules: [Rule]) -> BitSet {
+  claim every rank: Size { result.has(rank) == is_named(rank, rules) }
+
+  var named = BitSet()
+  for at, rule in rules {
+    invariant every rank: Size { named.has(rank) == is_named(rank, rules[..at]) }
+
+    named.add(rule.rank)
+    if rule.demand is :after(leader) { named.add(leader) }
+  }
+
+  named
+}
+
+pub spec fn is_named(rank: Size, rules: [Rule]) -> Bool {
+  any rule in rules { rule.rank == rank or rule.demand == :after(rank) }
+}

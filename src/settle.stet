@@ -4,28 +4,23 @@ import ./block { Clash }
 import ./packing
 import ./rule { Rule }
 
-pub data Settlement {
-  // Some list meets all of these. The strongest is first.
-  honored: List<Rule> = [],
-  // For the source of each other rule, the sources of the rules that it yields to, strongest first.
-  // There are none if no list could meet it.
-  winners: Map<Size, List<Size>> = Map(),
-}
+// For the source of each rule that isn't honored, the sources of the rules that it yields to,
+// strongest first. There are none if no list could meet it.
+pub type Losses = Map<Size, List<Size>>
 
 // Takes the rules strongest first, and honors each one that some list of `size` items can meet
 // along with those honored so far.
-pub fn settle(rules: [Rule], size: Size) -> Settlement {
-  var settlement = Settlement {}
+pub fn settle(rules: [Rule], size: Size) -> Losses {
+  var honored = List<Rule>(), losses = Losses()
   for rule in rules {
-    if find_clash(settlement.honored + [rule], size) is some(clash) {
-      suspects = involved_in(clash, settlement.honored)
-      settlement.winners[rule.source] = winners_over(rule, suspects, size)
+    if find_clash(rule, honored, size) is some(clash) {
+      losses[rule.source] = winners_over(rule, involved_in(clash, honored), size)
     } else {
-      settlement.honored.push(rule)
+      honored.push(rule)
     }
   }
 
-  settlement
+  losses
 }
 
 // Drops each suspect that the loser would lose without, weakest first.
@@ -34,7 +29,7 @@ fn winners_over(loser: Rule, take suspects: List<Rule>, size: Size) -> List<Size
   while suspects.pop() is some(weakest) {
     decreases suspects.size
 
-    if find_clash(suspects + winners + [loser], size) is some(clash) {
+    if find_clash(loser, copy suspects + copy winners, size) is some(clash) {
       suspects = involved_in(clash, suspects)
     } else {
       winners.push(weakest)
@@ -44,8 +39,8 @@ fn winners_over(loser: Rule, take suspects: List<Rule>, size: Size) -> List<Size
   winners.reversed().map(rule => rule.source)
 }
 
-fn find_clash(rules: [Rule], size: Size) -> Clash? {
-  blocks = block.join(rules, size) catch clash { return clash }
+fn find_clash(newcomer: Rule, others: [Rule], size: Size) -> Clash? {
+  blocks = block.join(others + [newcomer], size) catch clash { return clash }
   jam = try packing.find_jam(block.pieces_of(blocks), 0)
   Clash { ranks: jam.flat_map(id => blocks[id].ranks) }
 }

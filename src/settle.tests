@@ -9,7 +9,7 @@ fn losers(rows: [(Size, Demand)]) -> List<(Size, List<Size>)> {
     Rule { source, rank, demand }
   })
 
-  settle(rules, 10).winners.map((loser, winners) => (loser, winners))
+  settle(rules, 10).map((loser, winners) => (loser, winners))
 }
 
 test "a stronger rule makes room for a weaker one if it can" {
