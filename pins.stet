@@ -1,9 +1,11 @@
-// Applies an editor's pins, boosts, burials and keep-together instructions to a ranked list, and
-// settles their collisions by priority.
+// Applies an editor's pins, boosts, burials and keep-together instructions to a ranked list. It
+// settles their collisions by priority, and explains each item's final place.
 
 pub module
 
-import ./src/block
+import ./src/block { Block }
+import ./src/explainer { Explainer }
+import ./src/explanation
 import ./src/instruction
 import ./src/layout
 import ./src/order { Order }
@@ -16,6 +18,8 @@ pub type Count = instruction.Count
 pub type Action<Item: Owned> = instruction.Action<Item>
 pub type Instruction<Item: Owned> = instruction.Instruction<Item>
 pub type Outcome<Item: Owned> = instruction.Outcome<Item>
+pub type Explanation<Item: Owned> = explanation.Explanation<Item>
+pub type Reason<Item: Owned> = explanation.Reason<Item>
 pub type DuplicateItem = ranking.DuplicateItem
 
 pub type Arrangement<Item: Key + Copy + Owned> {
@@ -23,6 +27,9 @@ pub type Arrangement<Item: Key + Copy + Owned> {
   pub readonly items: List<Item>,
   // What came of each instruction, in the order that they were passed.
   pub readonly outcomes: List<Outcome<Item>>,
+  instructions: List<Instruction<Item>>,
+  ranking: Ranking<Item>,
+  explainer: Explainer,
 }
 
 // Builds one list from the ranked items, best first, and the instructions. Taking the strongest
@@ -60,7 +67,8 @@ pub fn arrange<Item: Key + Copy + Owned>(
   rules = ranking.rules_for(instructions)
   losses = settle.settle(strongest_first(rules, instructions), ranked.size)
   honored = rules.filter(rule => not losses.has(rule.source))
-  order = order_for(honored, ranked.size)
+  blocks = block.join(honored, ranked.size) catch _ { panic("honored rules don't clash") }
+  order = order_for(blocks, honored, ranked.size)
   items = order.ranks.map(rank => ranked[rank])
   outcomes = List.filled_by(instructions.size, source => {
     outcome_of(ranking.absent_items(instructions[source]), losses, source)
@@ -71,7 +79,32 @@ pub fn arrange<Item: Key + Copy + Owned>(
     if is_named(rank, honored) { is_touched(item, instructions, outcomes) }
   }
 
-  Arrangement { items, outcomes }
+  Arrangement {
+    items,
+    outcomes,
+    instructions,
+    ranking,
+    explainer: Explainer(order, honored, blocks),
+  }
+}
+
+// Says where an item is and why, or returns none if it isn't in the list.
+pub fn Arrangement.explain(self, item: Item) -> Explanation<Item>? {
+  rank = try @ranking.rank_of(item)
+  reason: Reason<Item> = match @explainer.cause_of(rank) {
+    :instructed(source) => :instructed(source, @instructions[source])
+    :carried(source) => :carried(source, @instructions[source])
+    :found_room(source) => :found_room(source, @instructions[source])
+    :unmoved => :unmoved
+    :pushed_down(ranks) => :pushed_down(@items_ranked(ranks))
+    :moved_up(ranks) => :moved_up(@items_ranked(ranks))
+  }
+
+  Explanation { item, ranked_place: rank + 1, place: @explainer.slot_of(rank) + 1, reason }
+}
+
+fn Arrangement.items_ranked(self, ranks: [Size]) -> List<Item> {
+  ranks.map(rank => @items[@explainer.slot_of(rank)])
 }
 
 // The sort is stable, so of two equal priorities the earlier instruction stays first.
@@ -83,8 +116,7 @@ fn strongest_first<Item: Owned>(
   rules
 }
 
-fn order_for(honored: [Rule], size: Size) -> Order {
-  blocks = block.join(honored, size) catch _ { panic("honored rules don't clash") }
+fn order_for(blocks: [Block], honored: [Rule], size: Size) -> Order {
   proposed = layout.lay_out(blocks, size)
   Order.checked(proposed, size, honored) else panic("the layout keeps the package's promises")
 }

@@ -18,6 +18,18 @@ pub type Action<Item: Owned> =
   // Put it directly after this other item.
   | after(Item)
 
+// Returns words that can follow "the item is", such as "pinned at 3".
+pub fn Action.describe<Item: Owned + Shown>(self) -> Text {
+  match self {
+    :pin(place) => "pinned at {place}"
+    :lift(count) => "lifted by {count} or more, or to the top"
+    :lower(count) => "lowered by {count} or more, or to the bottom"
+    :keep_in_top(count) => "kept in the top {count}"
+    :keep_out_of_top(count) => "kept out of the top {count}"
+    :after(leader) => "placed directly after {leader}"
+  }
+}
+
 // A higher priority is stronger. Of two equal ones, the earlier instruction is.
 pub data Instruction<Item: Owned> { item: Item, action: Action<Item>, priority: Int = 0 }
 

@@ -1,0 +1,106 @@
+import pins { Arrangement, Instruction }
+import random
+
+import ./letters { arranged, ask }
+
+fn lines(ranked: Str, instructions: [Instruction<Char>]) -> List<Text> {
+  result = arranged(ranked, instructions)
+  result.items.filter_map(letter => result.explain(letter)?.describe())
+}
+
+test "bystanders are told who crossed them" {
+  expect lines("abcdef", [ask('c', :pin(1)), ask('d', :keep_out_of_top(4))]) == [
+    "1. c (was 3): pinned at 1",
+    "2. a (was 1): passed by c",
+    "3. b (was 2): passed by c",
+    "4. e (was 5): moved up past d",
+    "5. d (was 4): kept out of the top 4",
+    "6. f: as ranked",
+  ]
+}
+
+test "each item of a chain has its own reason" {
+  expect lines("abcd", [ask('c', :after('b')), ask('d', :after('c')), ask('d', :pin(3))])[..3] == [
+    "1. b (was 2): kept together with d, which is pinned at 3",
+    "2. c (was 3): placed directly after b",
+    "3. d (was 4): pinned at 3",
+  ]
+}
+
+test "a pair that steps around a pin says so" {
+  expect lines("abcde", [ask('b', :after('a')), ask('e', :pin(2))])[2]
+    == "3. a (was 1): placed where there's room for b to follow it"
+}
+
+test "the tightest instruction gets the credit, and an idle one gets none" {
+  expect lines("abcde", [
+    ask('e', :keep_in_top(4), 9),
+    ask('e', :lift(3)),
+    ask('a', :keep_in_top(3)),
+  ])[..2] == ["1. a: as ranked", "2. e (was 5): lifted by 3 or more, or to the top"]
+}
+
+test "an instruction gets the credit for holding an item where it was" {
+  expect lines("abc", [ask('c', :pin(1)), ask('b', :keep_in_top(2))])[1]
+    == "2. b: kept in the top 2"
+}
+
+test "an absent item has no explanation" {
+  expect arranged("abc", [ask('x', :pin(1))]).explain('x') is none
+}
+
+fn index_in(list: [Char], letter: Char) -> Int { list.find(letter) else panic("it's absent") }
+
+fn expect_true_explanation(
+  letter: Char,
+  ranked: [Char],
+  instructions: [Instruction<Char>],
+  result: Arrangement<Char>,
+) {
+  explanation = result.explain(letter) else panic("it has no explanation")
+  was = index_in(ranked, letter)
+  now = index_in(result.items, letter)
+  expect (explanation.item, explanation.ranked_place, explanation.place)
+    == (letter, was + 1, now + 1)
+
+  if explanation.reason is :instructed(index, cause)
+      | :carried(index, cause)
+      | :found_room(index, cause) {
+    expect cause == instructions[index] and result.outcomes[index] == :honored
+  }
+
+  match explanation.reason {
+    :instructed(_, cause) => expect cause.item == letter
+    :carried(_, cause) => {
+      carrier = index_in(result.items, cause.item)
+      expect carrier > now
+      for at in now..carrier {
+        expect instructions.any(
+          tie => tie.item == result.items[at + 1] and tie.action == :after(result.items[at])
+        )
+      }
+    }
+    :found_room(_, cause) => expect cause.action == :after(letter)
+    :unmoved => expect now == was
+    :pushed_down(passers) => {
+      expect now > was
+      expect passers == ranked[was..].filter(other => index_in(result.items, other) < now)
+    }
+    :moved_up(passed) => {
+      expect now < was
+      expect passed == ranked[..was].filter(other => index_in(result.items, other) > now)
+    }
+  }
+}
+
+test "every explanation is true of the list" {
+  var rng = random.new(7)
+  for _ in 0..5000 {
+    ranked = "qwertyuiopasdfghjklzxcvbnm"[..1 + rng.below(26)].char_list()
+    instructions = letters.random_instructions(edit rng, ranked, rng.below(30))
+    result = pins.arrange(ranked, instructions)
+    for letter in ranked {
+      expect_true_explanation(letter, ranked, instructions, result)
+    }
+  }
+}
