@@ -41,7 +41,7 @@ fn expect_as_modeled(ranked: [Char], orders: [List<Char>], instructions: [Instru
 
   indexes = List.filled_by(instructions.size, index => Size(index))
   var lists = copy orders, honored = List<Size>()
-  for index in indexes.sorted_by(each => -instructions[each].priority) {
+  for index in indexes.sorted_by(at => -i128(instructions[at].priority)) {
     instruction = instructions[index]
     outcome = result.outcomes[index]
     absent = absent_letters(ranked, instruction)
@@ -98,5 +98,32 @@ test "random instructions on up to seven letters" {
   for _ in 0..rounds {
     instructions = letters.random_instructions(edit rng, ranked, 1 + rng.below(12))
     expect_as_modeled(ranked, orders, instructions)
+  }
+}
+
+test "numbers and priorities of any size" (rows: List<(u8, Action<Char>, Int)>) {
+  ranked = "cadb".char_list()
+  instructions = rows.map(((pick, action, priority)) => ask(ranked[pick % 4], action, priority))
+  expect_as_modeled(ranked, every_order(ranked), instructions)
+}
+
+// This is too many letters to look through every order, but one order is enough to show that
+// nothing has to yield.
+test "instructions that are all true of some list are all honored" {
+  ranked = "qwertyuiopasdfghjklzxcvbnm0123456789".char_list()
+  var rng = random.new(3)
+  for _ in 0..500 {
+    var hidden = copy ranked
+    rng.shuffle(edit hidden)
+    var instructions = letters.random_instructions(edit rng, ranked, rng.below(400))
+    instructions.retain(one => ranked.has(one.item) and meets(hidden, ranked, one))
+    for at in 1..hidden.size {
+      if rng.below(2) == 0 { instructions.push(ask(hidden[at], :after(hidden[at - 1]))) }
+      if rng.below(8) == 0 { instructions.push(ask(hidden[at], :pin(at + 1))) }
+    }
+
+    result = pins.arrange(ranked, instructions)
+    expect result.outcomes.all(outcome => outcome is :honored)
+    expect instructions.all(one => meets(result.items, ranked, one))
   }
 }
