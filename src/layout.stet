@@ -7,12 +7,14 @@ import ./block { Block }
 import ./packing { Piece }
 
 // Returns the rank of the item in each slot. There has to be room for all the blocks.
-pub fn lay_out(blocks: [Block], size: Size) -> List<Size> {
+pub fn lay_out(unsorted: [Block], size: Size) -> List<Size> {
+  blocks = unsorted.sorted_by(block => block.head())
   var order = List<Size>(), loose = loose_ranks(blocks, size), waiting = Waiting(blocks, size)
   while order.size < size {
+    waiting.open_windows(order.size)
     rival = if order.size < waiting.last_chance { loose.last() } else { none }
     next_block =
-      waiting.remove_first_to_start(order.size, id => { blocks[id].head() < (rival else size) })
+      waiting.remove_first_to_start(order.size, id => blocks[id].head() < (rival else size))
 
     if next_block is some(id) {
       order.extend(blocks[id].ranks)
@@ -29,20 +31,29 @@ fn loose_ranks(blocks: [Block], size: Size) -> List<Size> {
   BitSet.of(blocks.flat_map(block => block.ranks)).complement(size).list().reversed()
 }
 
-// The blocks that aren't in the list yet.
+// The blocks that aren't in the list yet. A lower id is a better rank.
 type Waiting {
-  // The best-ranked is first.
-  pieces: List<Piece>,
+  // Those whose windows have opened, by id.
+  ready: List<Piece> = [],
+  // The others, with the next to open last.
+  upcoming: List<Piece>,
   list_size: Size,
   // The last slot from which they all still fit. Loose items can only have the slots before it.
   last_chance: Int = 0,
 }
 
 fn Waiting.new(blocks: [Block], list_size: Size) -> Waiting {
-  pieces = block.pieces_of(blocks).sorted_by(piece => blocks[piece.id].head())
-  var waiting = Waiting { pieces, list_size }
+  upcoming = block.pieces_of(blocks).sorted_by(piece => -piece.starts.first)
+  var waiting = Waiting { upcoming, list_size }
   waiting.postpone_last_chance()
   waiting
+}
+
+fn Waiting.open_windows(edit self, slot: Int) {
+  while @upcoming.last() is some(piece) and piece.starts.first <= slot {
+    @ready.insert(@ready.partition_point(other => other.id < piece.id), piece)
+    _ = @upcoming.pop()
+  }
 }
 
 // Pieces that don't fit from this slot on, or from any later one.
@@ -52,21 +63,23 @@ type Jam { from: Int, ids: BitSet }
 // returns its id. It gives up at the first block that isn't wanted.
 fn Waiting.remove_first_to_start(edit self, slot: Int, is_wanted: fn(Size) -> Bool) -> Size? {
   var jams = List<Jam>()
-  for at in 0..@pieces.size {
-    piece = @pieces[at]
+  for at in 0..@ready.size {
+    piece = @ready[at]
     if not is_wanted(piece.id) { break }
-    if not piece.starts.has(slot) { continue }
 
     end = slot + piece.size
-    if jams.any(jam => jam.from <= end and not jam.ids.has(piece.id)) { continue }
-    if end > @last_chance
-        and packing.find_jam(@pieces[..at] + @pieces[at + 1..], end) is some(ids) {
-      jams.push(Jam { from: end, ids: BitSet.of(ids) })
-      continue
+    if end > @last_chance {
+      if jams.any(jam => jam.from <= end and not jam.ids.has(piece.id)) { continue }
+      others = @ready[..at] + @ready[at + 1..] + @upcoming[..]
+      if packing.find_jam(others, end) is some(ids) {
+        jams.push(Jam { from: end, ids: BitSet.of(ids) })
+        continue
+      }
+
+      @last_chance = end
     }
 
-    _ = @pieces.remove(at)
-    @last_chance = max(@last_chance, end)
+    _ = @ready.remove(at)
     @postpone_last_chance()
     return piece.id
   }
@@ -74,13 +87,14 @@ fn Waiting.remove_first_to_start(edit self, slot: Int, is_wanted: fn(Size) -> Bo
   none
 }
 
-// A binary search. It tries the first slot at which a window closes first, since that's usually the
+// A binary search. It begins with the slot where the first window closes, since that's usually the
 // answer.
 fn Waiting.postpone_last_chance(edit self) {
-  var limit = @pieces.min_by(piece => piece.starts.last)?.starts.last else @list_size
+  pieces = @ready + @upcoming
+  var limit = pieces.min_by(piece => piece.starts.last)?.starts.last else @list_size
   var guess = limit
   while @last_chance < limit {
-    if packing.find_jam(@pieces, guess) is none { @last_chance = guess } else { limit = guess - 1 }
+    if packing.find_jam(pieces, guess) is none { @last_chance = guess } else { limit = guess - 1 }
     guess = limit - (limit - @last_chance) / 2
   }
 }

@@ -31,3 +31,8 @@ test "a pair goes early if there's no room for it later" {
 test "items that share a window keep their order" {
   expect lay_out([starting(0, 2, [5]), starting(0, 2, [4])], 6) == [0, 4, 5, 1, 2, 3]
 }
+
+test "many items can be buried at the bottom of a long list" {
+  order = lay_out(List.filled_by(500, rank => starting(199_500, 199_999, [rank])), 200_000)
+  expect order == List.filled_by(200_000, slot => Size((slot + 500) % 200_000))
+}
