@@ -26,6 +26,8 @@ pub type Demand = inside(Window) | after(Size)
 // `source` is the index of the instruction that the rule came from.
 pub data Rule { source: Size, rank: Size, demand: Demand }
 
+pub fn Rule.names(self, rank: Size) -> Bool { @rank == rank or @demand == :after(rank) }
+
 pub fn named_ranks(rules: [Rule]) -> BitSet {
   claim every rank: Size { result.has(rank) == is_named(rank, rules) }
 

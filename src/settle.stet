@@ -29,7 +29,10 @@ fn winners_over(loser: Rule, take suspects: List<Rule>, size: Size) -> List<Size
   while suspects.pop() is some(weakest) {
     decreases suspects.size
 
-    if find_clash(loser, copy suspects + copy winners, size) is some(clash) {
+    others = suspects[..] + winners[..]
+    if winners.last() is some(winner) and are_twins(weakest, winner, others + [loser]) {
+      winners.push(weakest)
+    } else if find_clash(loser, others, size) is some(clash) {
       suspects = involved_in(clash, suspects)
     } else {
       winners.push(weakest)
@@ -37,6 +40,14 @@ fn winners_over(loser: Rule, take suspects: List<Rule>, size: Size) -> List<Size
   }
 
   winners.reversed().map(rule => rule.source)
+}
+
+// Whether two rules ask the same of items that no other rule names. If a clash needs one of them,
+// it needs the other, which saves a search for each of many items that share a window.
+fn are_twins(a: Rule, b: Rule, rules: [Rule]) -> Bool {
+  a.demand == b.demand and [a, b].all(twin => {
+    rules.all(rule => rule.source == twin.source or not rule.names(twin.rank))
+  })
 }
 
 fn find_clash(newcomer: Rule, others: [Rule], size: Size) -> Clash? {

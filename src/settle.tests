@@ -32,3 +32,7 @@ test "the weakest link of a ring yields" {
 test "a rule that no list could meet yields to none" {
   expect losers([(1, inside(0, 0)), (1, inside(10, 10)), (1, :after(1))]) == [(1, []), (2, [])]
 }
+
+test "a rule yields to every item that shares a full window, but to none of them twice" {
+  expect losers([5, 5, 6, 7, 7, 8].map(rank => (Size(rank), inside(0, 2)))) == [(5, [0, 2, 3])]
+}
