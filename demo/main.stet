@@ -1,0 +1,39 @@
+// A shop's editors adjust its best sellers, and are told what came of each instruction.
+
+import pins { Instruction, Outcome }
+
+const best_sellers: List<Text> = [
+  "kettle", "toaster", "blender", "grinder", "whisk", "teapot", "beans", "scales",
+]
+
+const instructions: List<Instruction<Text>> = [
+  Instruction { item: "teapot", action: :pin(3), priority: 9 },
+  Instruction { item: "whisk", action: :pin(3), priority: 1 },
+  Instruction { item: "scales", action: :lift(5) },
+  Instruction { item: "kettle", action: :keep_out_of_top(4) },
+  Instruction { item: "beans", action: :after("grinder") },
+  Instruction { item: "juicer", action: :keep_in_top(2) },
+]
+
+fn main() {
+  result = pins.arrange(best_sellers, instructions)
+  for item in result.items {
+    if result.explain(item) is some(explanation) { Console.print(explanation.describe()) }
+  }
+
+  Console.print("")
+  for index, outcome in result.outcomes { Console.print("{request(index)}: {verdict(outcome)}") }
+}
+
+fn request(index: Size) -> Text {
+  "{instructions[index].item} {instructions[index].action.describe()}"
+}
+
+fn verdict(outcome: Outcome<Text>) -> Text {
+  match outcome {
+    :honored => "honored"
+    :yielded(winners) => "yielded to {winners.map(request).join(" and ")}"
+    :absent(items) => "the ranking has no {items.join(" or ")}"
+    :impossible => "no list of these items could do that"
+  }
+}
