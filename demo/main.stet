@@ -30,10 +30,6 @@ fn request(index: Size) -> Text {
 }
 
 fn verdict(outcome: Outcome<Text>) -> Text {
-  match outcome {
-    :honored => "honored"
-    :yielded(winners) => "yielded to {winners.map(request).join(" and ")}"
-    :absent(items) => "the ranking has no {items.join(" or ")}"
-    :impossible => "no list of these items could do that"
-  }
+  :yielded(winners) = outcome else return "{outcome}"
+  "yielded to {winners.map(request).join(" and ")}"
 }

@@ -45,6 +45,17 @@ pub type Outcome<Item: Owned> =
   // No list of these items meets it, as with a pin past the end.
   | impossible
 
+Outcome<Item: Owned + Shown> is Shown {
+  fn text(self) -> Text {
+    match self {
+      :honored => "honored"
+      :yielded(winners) => "yielded to {winners.map(index => "instruction {index}").join(" and ")}"
+      :absent(items) => "the ranking has no {items.map(item => "{item}").join(" or ")}"
+      :impossible => "no list of these items meets it"
+    }
+  }
+}
+
 // The package's claims are written in these terms.
 
 pub spec fn Instruction.names<Item: Owned + Equal>(self, item: Item) -> Bool {

@@ -73,3 +73,14 @@ test "an empty ranking stays empty" {
 test "a ranking with an item in it twice is refused" {
   expect arranged("abcb", []) fails DuplicateItem { first: 1, second: 3 }
 }
+
+test "outcomes can be printed" {
+  result =
+    arranged("ab", [ask('a', :pin(1)), ask('b', :pin(1)), ask('x', :after('y')), ask('a', :pin(3))])
+  expect result.outcomes.map(outcome => "{outcome}") == [
+    "honored",
+    "yielded to instruction 0",
+    "the ranking has no x or y",
+    "no list of these items meets it",
+  ]
+}
