@@ -69,12 +69,11 @@ pub fn arrange<Item: Key + Copy + Owned>(
   honored = rules.filter(rule => not losses.has(rule.source))
   blocks = block.join(honored, ranked.size) catch _ { panic("honored rules don't clash") }
   order = order_for(blocks, honored, ranked.size)
-  items = order.ranks.map(rank => ranked[rank])
+  items = order.applied_to(ranked)
   outcomes = List.filled_by(instructions.size, source => {
     outcome_of(ranking.absent_items(instructions[source]), losses, source)
   })
 
-  prove every rank, item in ranked { items.find(item) == order.slots[rank] }
   prove every rank, item in ranked {
     if is_named(rank, honored) { is_touched(item, instructions, outcomes) }
   }

@@ -40,6 +40,28 @@ fn Order.of_ranks(take ranks: List<Size>) -> Order? {
   Order { ranks, slots }
 }
 
+// Returns the ranked items in this order.
+pub fn Order.applied_to<Item: Copy + Owned + Equal>(self, ranked: [Item]) -> List<Item> {
+  proved require ranked.size == @ranks.size and ranked.all_distinct(item => item)
+  claim is_permutation(result, ranked)
+  claim result.size == ranked.size and every slot, rank in @ranks { result[slot] == ranked[rank] }
+  claim every rank, item in ranked { result.find(item) == @slots[rank] }
+
+  items = @ranks.map(rank => ranked[rank])
+  prove every rank, item in ranked { items[@slots[rank]] == item }
+  proof same_distinct_items(items, ranked)
+  items
+}
+
+proof fn same_distinct_items<Item: Exact + Equal>(a: [Item], b: [Item]) {
+  require a.all_distinct(item => item), b.all_distinct(item => item)
+  require every item in a { b.has(item) }, every item in b { a.has(item) }
+  claim is_permutation(a, b)
+
+  prove every item in a { a.count_of(item) == 1 }
+  prove every item in b { b.count_of(item) == 1 }
+}
+
 pub fn Order.meets(self, rule: Rule) -> Bool {
   slot = @slots.get(rule.rank) else return false
   match rule.demand {
