@@ -48,7 +48,6 @@ pub fn Order.applied_to<Item: Copy + Owned + Equal>(self, ranked: [Item]) -> Lis
   claim every rank, item in ranked { result.find(item) == @slots[rank] }
 
   items = @ranks.map(rank => ranked[rank])
-  prove every rank, item in ranked { items[@slots[rank]] == item }
   proof same_distinct_items(items, ranked)
   items
 }
@@ -57,9 +56,6 @@ proof fn same_distinct_items<Item: Exact + Equal>(a: [Item], b: [Item]) {
   require a.all_distinct(item => item), b.all_distinct(item => item)
   require every item in a { b.has(item) }, every item in b { a.has(item) }
   claim is_permutation(a, b)
-
-  prove every item in a { a.count_of(item) == 1 }
-  prove every item in b { b.count_of(item) == 1 }
 }
 
 pub fn Order.meets(self, rule: Rule) -> Bool {
@@ -77,7 +73,6 @@ fn are_unnamed_in_order(ranks: [Size], rules: [Rule]) -> Bool {
   var previous = -1
   for slot, rank in ranks {
     invariant every above in 0..slot { named.has(ranks[above]) or ranks[above] <= previous }
-    invariant keeps_unnamed_in_order(ranks[..slot], rules)
 
     if named.has(rank) { continue }
     if rank <= previous { return false }

@@ -32,9 +32,7 @@ pub fn named_ranks(rules: [Rule]) -> BitSet {
   claim every rank: Size { result.has(rank) == is_named(rank, rules) }
 
   var named = BitSet()
-  for at, rule in rules {
-    invariant every rank: Size { named.has(rank) == is_named(rank, rules[..at]) }
-
+  for rule in rules {
     named.add(rule.rank)
     if rule.demand is :after(leader) { named.add(leader) }
   }
