@@ -23,3 +23,12 @@
    isn't in the ranking.
 6. An instruction that isn't honored changes nothing.
 7. What I'm told about an item's place is true of the list that I got.
+
+## Other rules
+- An instruction that the ranking already meets is honored, and binds weaker ones like any other.
+- If the stronger of two pins for a place itself yields to something else, the weaker can have it.
+- An instruction that names an absent item is `absent`, even if it would also be impossible.
+- A place below 1 or a negative count is the caller's mistake, which the types `Place` and `Count`
+  refuse. There's no upper limit.
+- If several instructions put an item where it is, its explanation names the one that leaves it the
+  fewest places.
