@@ -72,6 +72,8 @@ test "an empty ranking stays empty" {
 
 test "a ranking with an item in it twice is refused" {
   expect arranged("abcb", []) fails DuplicateItem { first: 1, second: 3 }
+  expect "{DuplicateItem { first: 1, second: 3 }}"
+    == "the ranking has the same item at indexes 1 and 3"
 }
 
 test "outcomes can be printed" {
@@ -83,4 +85,10 @@ test "outcomes can be printed" {
     "the ranking has no x or y",
     "no list of these items meets it",
   ]
+}
+
+test "an outcome names each winner, strongest first" {
+  result =
+    arranged("abc", [ask('a', :keep_in_top(2), 1), ask('b', :keep_in_top(2), 2), ask('c', :pin(1))])
+  expect "{result.outcomes[2]}" == "yielded to instruction 1 and instruction 0"
 }

@@ -45,6 +45,36 @@ test "an instruction gets the credit for holding an item where it was" {
     == "2. b: kept in the top 2"
 }
 
+test "a pin gets the credit even where the item was ranked" {
+  expect lines("abc", [ask('b', :pin(2))])[1] == "2. b: pinned at 2"
+}
+
+test "of two equally tight instructions on a pair, each item is told its own" {
+  expect lines("abcd", [ask('b', :after('a')), ask('a', :pin(2)), ask('b', :pin(3))])[1..3]
+    == ["2. a (was 1): pinned at 2", "3. b (was 2): pinned at 3"]
+}
+
+test "a pair that goes early for room doesn't credit an instruction that let it stay" {
+  expect lines("abcde", [ask('e', :after('d')), ask('a', :pin(4)), ask('d', :keep_in_top(4))])[1]
+    == "2. d (was 4): placed where there's room for e to follow it"
+}
+
+test "the last item rises for its follower, and not for an instruction that any place meets" {
+  expect lines("abcd", [ask('a', :after('d')), ask('d', :keep_in_top(4))])[2]
+    == "3. d (was 4): moved up past a"
+}
+
+test "each kind of instruction has its own words" {
+  expect lines("abcde", [ask('d', :pin(2))])[1] == "2. d (was 4): pinned at 2"
+  expect lines("abcde", [ask('d', :lift(2))])[1]
+    == "2. d (was 4): lifted by 2 or more, or to the top"
+  expect lines("abcde", [ask('b', :lower(2))])[3]
+    == "4. b (was 2): lowered by 2 or more, or to the bottom"
+  expect lines("abcde", [ask('d', :keep_in_top(2))])[1] == "2. d (was 4): kept in the top 2"
+  expect lines("abcde", [ask('b', :keep_out_of_top(3))])[3] == "4. b (was 2): kept out of the top 3"
+  expect lines("abcde", [ask('d', :after('a'))])[1] == "2. d (was 4): placed directly after a"
+}
+
 test "an absent item has no explanation" {
   expect arranged("abc", [ask('x', :pin(1))]).explain('x') is none
 }
