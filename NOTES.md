@@ -12,6 +12,11 @@
   of eight? None of the spec's three outcomes is true of it, so it gets a fourth, `impossible`.
 - **May the ranking hold an item twice?** It's refused, since an instruction couldn't say which one
   it means.
+- **When has an instruction "put an item there"?** That's judged from the final list, by the three
+  tests in README.md. Arranging the list again without the instruction would make each explanation
+  as slow as `arrange`. The two can disagree where three or more items or groups hold each other in
+  place, so now and then an item is told that no instruction placed it, though it would move without
+  one, or is told of one that it would stay put without.
 
 ## Rules that must always hold
 1. I get back exactly the items that I passed in: none lost, none added, none repeated.
@@ -31,4 +36,5 @@
 - A place below 1 or a negative count is the caller's mistake, which the types `Place` and `Count`
   refuse. There's no upper limit.
 - If several instructions put an item where it is, its explanation names the one that leaves it the
-  fewest places.
+  fewest places. A tie goes to one on the item itself, and then to the earlier one.
+- An item that follows another is told so, unless the instruction that placed its group is its own.

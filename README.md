@@ -80,6 +80,12 @@ Only an honored instruction has any effect. For a second choice, add a weaker in
 | `:moved_up(items)` | No instruction placed it, but these higher-ranked items are now below it. |
 | `:unmoved` | No instruction placed it, and it's where it was ranked. |
 
+An honored instruction counts as putting an item, or its group, where it is if any of these holds:
+- It allows just one place, as a pin does.
+- By itself it would move the item to exactly this place.
+- It stops the item from trading places with an item or group that it's out of ranked order with,
+  and whose own instructions allow the trade.
+
 ## Speed
 
 | Items | Random instructions | Time |

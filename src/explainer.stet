@@ -45,20 +45,45 @@ pub fn Explainer.cause_of(self, rank: Size) -> Cause {
 
 // Returns none for the head of a block that sits just where an untouched item would.
 fn Explainer.cause_in_block(self, rank: Size, block: Block) -> Cause? {
-  missed_start = @missed_start(block)
-  deciding = @deciding_rule(rank, block, missed_start)
+  trades = @missed_trades(block)
+  deciding = @deciding_rule(rank, block, trades)
   if deciding is some(rule) and rule.rank == rank { return :instructed(rule.source) }
   if rank != block.head() { return :instructed(@source_of_tie(rank)) }
   if deciding is some(rule) { return :carried(rule.source) }
-  if missed_start is none { return none }
+  if trades.all(trade => trade.partner_size > block.size()) { return none }
 
-  // A lone item could have swapped with the one that it crossed, unless a rule decided otherwise.
+  // A lone item would have traded with another lone one, unless a rule decided otherwise.
   :found_room(@source_of_tie(block.ranks[1]))
 }
 
-// If the block's head has crossed an untouched item, returns where it would have had to start not
-// to.
-fn Explainer.missed_start(self, block: Block) -> Int? {
+// A block is out of ranked order with a partner, whose own rules would let the two change places.
+// `start` is where the block would then start.
+type Trade { start: Int, partner_size: Size }
+
+fn Explainer.missed_trades(self, block: Block) -> List<Trade> {
+  var trades = @blocks.filter_map(partner => @trade_with(partner, block))
+  if @furthest_untouched_trade(block) is some(start) {
+    trades.push(Trade { start, partner_size: 1 })
+  }
+
+  trades
+}
+
+fn Explainer.trade_with(self, partner: Block, block: Block) -> Trade? {
+  if not @have_crossed(block.head(), partner.head()) { return none }
+  if not partner.starts.has(@start_in_place_of(block, partner)) { return none }
+  Trade { start: @start_in_place_of(partner, block), partner_size: partner.size() }
+}
+
+// A block that moves up starts where the other did, and one that moves down ends where it did.
+fn Explainer.start_in_place_of(self, other: Block, mover: Block) -> Int {
+  start = @slot_of(other.head())
+  if start < @slot_of(mover.head()) { start } else { start + other.size() - mover.size() }
+}
+
+// Returns the block's start after a trade with the furthest untouched item that it has crossed. A
+// window that allows that one allows the nearer ones too.
+fn Explainer.furthest_untouched_trade(self, block: Block) -> Int? {
   head = block.head()
   start = @slot_of(head)
   if @order.ranks[..start].find_where(other => other > head and not @touched.has(other))
@@ -71,19 +96,22 @@ fn Explainer.missed_start(self, block: Block) -> Int? {
   start + last_passed + 1 - block.size()
 }
 
-// Returns the tightest rule that fixes the block's start, or rules out a start that the ranking
-// would give it. A tie goes to a rule on the item of this rank.
-fn Explainer.deciding_rule(self, rank: Size, block: Block, missed_start: Int?) -> Rule? {
+// Returns the tightest rule that would send the block just here by itself, or that rules out one of
+// the trades. A tie goes to a rule on the item of this rank.
+fn Explainer.deciding_rule(self, rank: Size, block: Block, trades: [Trade]) -> Rule? {
   anywhere = Window { first: 0, last: @order.ranks.size - block.size() }
-  ranked_start = min(block.head(), anywhere.last)
   start = @slot_of(block.head())
+
+  // A follower that was ranked above the head leaves its place, so the head rises by one.
+  ranked_start = block.head() - block.ranks.count(follower => follower < block.head())
   deciding = @honored.filter_map(rule => {
     :inside(window) = rule.demand else return none
     offset = @slot_of(rule.rank) - start
     if not 0 <= offset < block.size() { return none }
 
     starts = window.shifted(-offset).intersection(anywhere)
-    allows_ranking = starts.has(ranked_start) and starts.has(missed_start else start)
+    sends_here = start != ranked_start and start == ranked_start.clamp(starts.first, starts.last)
+    allows_ranking = not sends_here and trades.all(trade => starts.has(trade.start))
     if allows_ranking and not window.is_one_slot() { return none }
     (rule, starts.last - starts.first)
   })

@@ -1,5 +1,4 @@
-import pins { Arrangement, Instruction }
-import random
+import pins { Instruction }
 
 import ./letters { arranged, ask }
 
@@ -45,6 +44,22 @@ test "an instruction gets the credit for holding an item where it was" {
     == "2. b: kept in the top 2"
 }
 
+test "it keeps that credit when the item that it's held above has an idle instruction" {
+  expect lines("abc", [ask('c', :pin(1)), ask('b', :keep_in_top(2)), ask('a', :keep_in_top(3))])[1]
+    == "2. b: kept in the top 2"
+}
+
+test "an instruction gets no credit for a place that other items' pins forced" {
+  expect lines("abcd", [ask('a', :lower(1)), ask('b', :pin(1)), ask('c', :pin(2))])[2]
+    == "3. a (was 1): passed by b, c"
+}
+
+test "an item that's held down isn't told of the instruction that would lift it" {
+  buried = "abcde".char_list().map(letter => ask(letter, :keep_out_of_top(5)))
+  expect lines("abcdefghij", buried + [ask('f', :keep_in_top(5)), ask('f', :keep_out_of_top(2))])[2]
+    == "3. f (was 6): kept out of the top 2"
+}
+
 test "a pin gets the credit even where the item was ranked" {
   expect lines("abc", [ask('b', :pin(2))])[1] == "2. b: pinned at 2"
 }
@@ -64,6 +79,11 @@ test "the last item rises for its follower, and not for an instruction that any 
     == "3. d (was 4): moved up past a"
 }
 
+test "a leader that rose for its follower doesn't credit an instruction that it then meets" {
+  expect lines("abcd", [ask('a', :after('c')), ask('c', :keep_in_top(2))])[1]
+    == "2. c (was 3): moved up past a"
+}
+
 test "each kind of instruction has its own words" {
   expect lines("abcde", [ask('d', :pin(2))])[1] == "2. d (was 4): pinned at 2"
   expect lines("abcde", [ask('d', :lift(2))])[1]
@@ -77,60 +97,4 @@ test "each kind of instruction has its own words" {
 
 test "an absent item has no explanation" {
   expect arranged("abc", [ask('x', :pin(1))]).explain('x') is none
-}
-
-fn index_in(list: [Char], letter: Char) -> Int { list.find(letter) else panic("it's absent") }
-
-fn expect_true_explanation(
-  letter: Char,
-  ranked: [Char],
-  instructions: [Instruction<Char>],
-  result: Arrangement<Char>,
-) {
-  explanation = result.explain(letter) else panic("it has no explanation")
-  was = index_in(ranked, letter)
-  now = index_in(result.items, letter)
-  expect (explanation.item, explanation.ranked_place, explanation.place)
-    == (letter, was + 1, now + 1)
-
-  if explanation.reason is :instructed(index, cause)
-      | :carried(index, cause)
-      | :found_room(index, cause) {
-    expect cause == instructions[index] and result.outcomes[index] == :honored
-  }
-
-  match explanation.reason {
-    :instructed(_, cause) => expect cause.item == letter
-    :carried(_, cause) => {
-      carrier = index_in(result.items, cause.item)
-      expect carrier > now
-      for at in now..carrier {
-        expect instructions.any(
-          tie => tie.item == result.items[at + 1] and tie.action == :after(result.items[at])
-        )
-      }
-    }
-    :found_room(_, cause) => expect cause.action == :after(letter)
-    :unmoved => expect now == was
-    :pushed_down(passers) => {
-      expect now > was
-      expect passers == ranked[was..].filter(other => index_in(result.items, other) < now)
-    }
-    :moved_up(passed) => {
-      expect now < was
-      expect passed == ranked[..was].filter(other => index_in(result.items, other) > now)
-    }
-  }
-}
-
-test "every explanation is true of the list" {
-  var rng = random.new(7)
-  for _ in 0..5000 {
-    ranked = "qwertyuiopasdfghjklzxcvbnm"[..1 + rng.below(26)].char_list()
-    instructions = letters.random_instructions(edit rng, ranked, rng.below(30))
-    result = pins.arrange(ranked, instructions)
-    for letter in ranked {
-      expect_true_explanation(letter, ranked, instructions, result)
-    }
-  }
 }

@@ -15,6 +15,23 @@ pub fn spelled(arrangement: Arrangement<Char>) -> Text {
   arrangement.items.map(letter => "{letter}").join("")
 }
 
+pub fn place_in(list: [Char], letter: Char) -> Int {
+  1 + (list.find(letter) else panic("it's absent"))
+}
+
+pub fn meets(list: [Char], ranked: [Char], instruction: Instruction<Char>) -> Bool {
+  was = place_in(ranked, instruction.item)
+  now = place_in(list, instruction.item)
+  match instruction.action {
+    :pin(place) => now == place
+    :lift(count) => was - now >= count or now == 1
+    :lower(count) => now - was >= count or now == list.size
+    :keep_in_top(count) => now <= count
+    :keep_out_of_top(count) => now > count
+    :after(leader) => now == place_in(list, leader) + 1
+  }
+}
+
 // Priorities often tie, and now and then a letter is absent.
 pub fn random_instructions(edit rng: Rng, ranked: [Char], count: Size) -> List<Instruction<Char>> {
   List.filled_by(count, _ => {

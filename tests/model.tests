@@ -3,7 +3,7 @@
 import pins { Action, Instruction }
 import random
 
-import ./letters { ask }
+import ./letters { ask, meets }
 
 // Returns every order of the letters. One that gives a higher place to a better-ranked letter comes
 // first.
@@ -12,21 +12,6 @@ fn every_order(ranked: [Char]) -> List<List<Char>> {
   ranked.flat_map(
     top => every_order(ranked.filter(other => other != top)).map(rest => [top] + rest)
   )
-}
-
-fn place_in(list: [Char], letter: Char) -> Int { 1 + (list.find(letter) else panic("it's absent")) }
-
-fn meets(list: [Char], ranked: [Char], instruction: Instruction<Char>) -> Bool {
-  was = place_in(ranked, instruction.item)
-  now = place_in(list, instruction.item)
-  match instruction.action {
-    :pin(place) => now == place
-    :lift(count) => was - now >= count or now == 1
-    :lower(count) => now - was >= count or now == list.size
-    :keep_in_top(count) => now <= count
-    :keep_out_of_top(count) => now > count
-    :after(leader) => now == place_in(list, leader) + 1
-  }
 }
 
 fn absent_letters(ranked: [Char], instruction: Instruction<Char>) -> List<Char> {
