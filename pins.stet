@@ -63,9 +63,20 @@ pub fn arrange<Item: Key + Copy + Owned>(
     }
   }
 
+  // An instruction yields to at least one other, and only to stronger ones that were honored.
+  claim if succeeds {
+    every at, outcome in result.outcomes {
+      if outcome is :yielded(winners) {
+        winners.size > 0 and every winner in winners {
+          is_stronger(winner, at, instructions) and result.outcomes[winner] is :honored
+        }
+      }
+    }
+  }
+
   ranking = Ranking<Item>.new(ranked)
   rules = ranking.rules_for(instructions)
-  losses = settle.settle(strongest_first(rules, instructions), ranked.size)
+  losses = settle_by_priority(rules, instructions, ranked.size)
   honored = rules.filter(rule => not losses.has(rule.source))
   blocks = block.join(honored, ranked.size) catch _ { panic("honored rules don't clash") }
   order = order_for(blocks, honored, ranked.size)
@@ -106,11 +117,38 @@ fn Arrangement.items_ranked(self, ranks: [Size]) -> List<Item> {
   ranks.map(rank => @items[@explainer.slot_of(rank)])
 }
 
+fn settle_by_priority<Item: Owned>(
+  rules: [Rule],
+  instructions: [Instruction<Item>],
+  size: Size,
+) -> Losses {
+  proved require are_in_source_order(rules, instructions.size)
+  claim every rule in rules {
+    if result.get(rule.source) is some(winners) {
+      every winner in winners {
+        is_stronger(winner, rule.source, instructions)
+          and not result.has(winner)
+          and any other in rules { other.source == winner }
+      }
+    }
+  }
+
+  settle.settle(strongest_first(rules, instructions), size)
+}
+
 // The sort is stable, so of two equal priorities the earlier instruction stays first.
 fn strongest_first<Item: Owned>(
   take rules: List<Rule>,
   instructions: [Instruction<Item>],
 ) -> List<Rule> {
+  proved require are_in_source_order(rules, instructions.size)
+  claim is_permutation(result, old rules)
+  claim every later in 0..result.size {
+    every at in 0..later {
+      is_stronger(result[at].source, result[later].source, instructions)
+    }
+  }
+
   rules.sort_with((a, b) => instructions[a.source].priority > instructions[b.source].priority)
   rules
 }
@@ -124,6 +162,19 @@ fn outcome_of<Item: Owned>(take absent: List<Item>, losses: Losses, source: Size
   if not absent.is_empty() { return :absent(absent) }
   winners = losses.get(source) else return :honored
   if winners.is_empty() { :impossible } else { :yielded(winners) }
+}
+
+spec fn are_in_source_order(rules: [Rule], source_count: Int) -> Bool {
+  every later, rule in rules {
+    rule.source < source_count and every at in 0..later { rules[at].source < rule.source }
+  }
+}
+
+// Compares the instructions at two indexes.
+spec fn is_stronger<Item: Owned>(one: Int, other: Int, instructions: [Instruction<Item>]) -> Bool {
+  instructions.get(one) is some(a)
+    and instructions.get(other) is some(b)
+    and (a.priority > b.priority or (a.priority == b.priority and one < other))
 }
 
 // Whether an honored instruction names the item.

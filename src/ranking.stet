@@ -42,8 +42,14 @@ pub fn Ranking.rules_for(self, instructions: [Instruction<Item>]) -> List<Rule> 
     if @rule_for(each, source) is some(rule) { result.has(rule) }
   }
 
+  claim every later in 0..result.size {
+    every at in 0..later { result[at].source < result[later].source }
+  }
+
   var rules = List<Rule>()
   for source, each in instructions {
+    invariant every rule in rules { rule.source < source }
+
     if @rule_for(each, source) is some(rule) { rules.push(rule) }
   }
 

@@ -11,8 +11,15 @@ pub type Losses = Map<Size, List<Size>>
 // Takes the rules strongest first, and honors each one that some list of `size` items can meet
 // along with those honored so far.
 pub fn settle(rules: [Rule], size: Size) -> Losses {
+  proved require rules.all_distinct(rule => rule.source)
+  claim blames_earlier_winners(result, rules)
+
   var honored = List<Rule>(), losses = Losses()
-  for rule in rules {
+  for at, rule in rules {
+    invariant blames_earlier_winners(losses, rules[..at])
+    invariant every winner in honored { rules[..at].has(winner) and not losses.has(winner.source) }
+    invariant every later in at..rules.size { not losses.has(rules[later].source) }
+
     if find_clash(rule, honored, size) is some(clash) {
       losses[rule.source] = winners_over(rule, involved_in(clash, honored), size)
     } else {
@@ -25,9 +32,15 @@ pub fn settle(rules: [Rule], size: Size) -> Losses {
 
 // Drops each suspect that the loser would lose without, weakest first.
 fn winners_over(loser: Rule, take suspects: List<Rule>, size: Size) -> List<Size> {
+  claim every source in result {
+    any rule in old suspects { rule.source == source }
+  }
+
   var winners = List<Rule>()
   while suspects.pop() is some(weakest) {
     decreases suspects.size
+    invariant every rule in suspects { (old suspects).has(rule) }
+    invariant every rule in winners { (old suspects).has(rule) }
 
     others = suspects[..] + winners[..]
     if winners.last() is some(winner) and are_twins(weakest, winner, others + [loser]) {
@@ -59,4 +72,15 @@ fn find_clash(newcomer: Rule, others: [Rule], size: Size) -> Clash? {
 fn involved_in(clash: Clash, rules: [Rule]) -> List<Rule> {
   ranks = Set.of(clash.ranks)
   rules.filter(rule => ranks.has(rule.rank))
+}
+
+// Whether each loser yields only to rules that come before it and aren't losers themselves.
+pub spec fn blames_earlier_winners(losses: Losses, rules: [Rule]) -> Bool {
+  every at, loser in rules {
+    if losses.get(loser.source) is some(winners) {
+      every winner in winners {
+        not losses.has(winner) and any earlier in 0..at { rules[earlier].source == winner }
+      }
+    }
+  }
 }
