@@ -7,7 +7,7 @@
 
 import bitset { BitSet }
 
-import ./crowding { Deadlines }
+import ./crowding { Deadlines, are_walls }
 import ./rule { Window }
 
 // The id is the caller's own name for the piece.
@@ -37,6 +37,7 @@ type Search {
   unplaced: BitSet,
   jams_by_slot: Map<Int, List<BitSet>> = Map(),
 }
+  claim are_walls(@walls, @pieces)
 
 // The choice of what starts in one slot.
 type Choice {
