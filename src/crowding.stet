@@ -4,7 +4,7 @@ part proofs/crowding
 
 import bitset { BitSet }
 
-import ./jam { Packing, is_jam }
+import ./proofs/fit { Packing, is_jam }
 import ./packing { Piece }
 
 // The pieces of one search, in the order that they have to end.

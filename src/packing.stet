@@ -5,9 +5,14 @@
 // fit from that slot on, even with no others about. On the way back, only a choice that could
 // loosen the jam is tried again. If every piece has size 1, none could.
 
+part proofs/exhausted, proofs/path
+
 import bitset { BitSet }
 
 import ./crowding { Deadlines, are_walls }
+import ./proofs/fit {
+  Packing, cannot_fit, is_jam, is_jam_but, is_subset, jam_cannot_fit, wider_jam, wider_jam_but,
+}
 import ./rule { Window }
 
 // The id is the caller's own name for the piece.
@@ -16,9 +21,20 @@ pub data Piece { id: Size, size: Size, starts: Window } where size >= 1
 // Returns the ids of some pieces that can't all fit from slot `from` on, or none if every piece
 // fits. Slots may be left empty.
 pub fn find_jam(pieces: [Piece], from: Int) -> List<Size>? {
+  claim if result is some(ids) {
+    (every id in ids {
+      any piece in pieces { piece.id == id }
+    }) and if pieces.all_distinct(piece => piece.id) { cannot_fit(ids, pieces, from) } else { true }
+  }
+
   var search = Search(pieces)
   jam = try search.run(from)
-  jam.list().map(index => search.pieces[index].id)
+  ids = jam.list().map(index => search.pieces[index].id)
+  proof if pieces.all_distinct(piece => piece.id) {
+    jam_cannot_fit(jam, search.pieces, search.unplaced, ids, pieces, from)
+  }
+
+  ids
 }
 
 // Here a piece is known by its index in `pieces`. It has arrived once the search has reached its
@@ -37,7 +53,11 @@ type Search {
   unplaced: BitSet,
   jams_by_slot: Map<Int, List<BitSet>> = Map(),
 }
+  claim are_by_size_and_urgency(@pieces)
+  claim are_in_arrival_order(@arrivals, @pieces) and @arrived <= @arrivals.size
   claim are_walls(@walls, @pieces)
+  claim if @deadlines is some(known) { known.pieces == @pieces }
+  claim are_jams(@jams_by_slot, @pieces)
 
 // The choice of what starts in one slot.
 type Choice {
@@ -50,9 +70,15 @@ type Choice {
   // The first slot that any try has left free, and the jams that the tries have led to.
   soonest_free: Int? = none,
   jam: BitSet = BitSet(),
+  unplaced: ProofOnly<BitSet>,
 }
 
 fn Search.new(unsorted: [Piece]) -> Search {
+  claim is_permutation(result.pieces, unsorted) and result.is_up_to_date()
+  claim every piece: Size {
+    if piece < result.pieces.size { result.unplaced.has(piece) }
+  }
+
   pieces = unsorted.sorted_by(piece => (piece.size, piece.starts.last))
   var arrivals: List<Size> = List.filled_by(pieces.size, index => Size(index))
   arrivals.sort_by_int(index => pieces[index].starts.first)
@@ -66,19 +92,39 @@ type Step = forward(Int) | back(BitSet)
 
 // The path is a list, since it can be deeper than the call stack.
 fn Search.run(edit self, from: Int) -> BitSet? {
+  proved require @is_up_to_date() and placed_have_arrived(@unplaced, from, @pieces)
+  claim @pieces == old @pieces
+  claim if result is some(jam) { is_jam(jam, @pieces, @unplaced, from) }
+
   var path = List<Choice>(), step = Step.forward(from)
+  spec var reached = from
   while not @unplaced.is_empty() {
+    invariant @pieces == old @pieces and @is_up_to_date()
+    invariant is_path(path, from, reached, @unplaced, @pieces)
+    invariant if step is :forward(slot) {
+      slot == reached and placed_have_arrived(@unplaced, slot, @pieces)
+    }
+
+    invariant if step is :back(jam) { is_jam(jam, @pieces, @unplaced, reached) }
+
     match take step {
       :forward(slot) => {
         @move_to(slot)
         var choice = @choice_at(slot)
         step = if @known_jam(choice) is some(jam) { :back(jam) } else { @try_next(edit choice) }
+        spec reached = if step is :forward(free) { free } else { slot }
         if step is :forward(_) { path.push(choice) }
       }
       :back(jam) => {
         var choice = path.pop() else return jam
-        @take_back(edit choice, jam)
+        @take_back(edit choice, jam, proof_only(reached))
+        proof same_pieces_same_path(path, from, choice.slot, choice.unplaced, @unplaced, @pieces)
         step = @try_next(edit choice)
+        spec reached = if step is :forward(free) { free } else { choice.slot }
+        proof if step is :back(found) {
+          wider_jam(found, @unplaced, found, found, @pieces, choice.slot)
+        }
+
         match step {
           :forward(_) => path.push(choice)
           :back(found) => @jams_by_slot.get_or_insert(choice.slot, []).push(found)
@@ -92,12 +138,21 @@ fn Search.run(edit self, from: Int) -> BitSet? {
 
 // Brings `ready` up to date, going either way.
 fn Search.move_to(edit self, slot: Int) {
+  proved require @is_up_to_date() and placed_have_arrived(@unplaced, slot, @pieces)
+  claim @is_at(slot)
+  claim @pieces == old @pieces and identical(@unplaced, old @unplaced)
+
   while @arrived < @arrivals.size and @arrival_of(@arrivals[@arrived]) <= slot {
+    invariant @is_up_to_date()
+
     @ready.add(@arrivals[@arrived])
     @arrived += 1
   }
 
   while @arrived > 0 and @arrival_of(@arrivals[@arrived - 1]) > slot {
+    invariant @is_up_to_date()
+    invariant @arrived == @arrivals.size or @arrival_of(@arrivals[@arrived]) > slot
+
     @arrived -= 1
     @ready.remove(@arrivals[@arrived])
   }
@@ -106,8 +161,21 @@ fn Search.move_to(edit self, slot: Int) {
 fn Search.arrival_of(self, piece: Size) -> Int { @pieces[piece].starts.first }
 
 fn Search.choice_at(self, slot: Int) -> Choice {
+  proved require @is_at(slot)
+  claim @faces(result) and result.has_failed_so_far(@pieces)
+  claim result.slot == slot and identical(result.unplaced, @unplaced)
+
   var candidates = List<Size>(), from = 0
   while @ready.first_from(from) is some(piece) {
+    invariant every candidate in candidates { @ready.has(candidate) }
+    invariant every other: Size {
+      if @ready.has(other) and other < from {
+        any candidate in candidates {
+          candidate <= other and @pieces[candidate].size == @pieces[other].size
+        }
+      }
+    }
+
     candidates.push(piece)
     from = @pieces.partition_point(other => other.size <= @pieces[piece].size)
   }
@@ -115,11 +183,21 @@ fn Search.choice_at(self, slot: Int) -> Choice {
   // A tie goes to the larger piece, which saves the small ones for filling what's left of a gap.
   candidates.sort_by(piece => (@pieces[piece].starts.last, -@pieces[piece].size))
   next_wall = @walls.get(@walls.partition_point(wall => @arrival_of(wall) <= slot))
-  Choice { slot, candidates, next_wall }
+  Choice { slot, candidates, next_wall, unplaced: proof_only(@unplaced) }
 }
 
 // Returns a piece that has missed its window, or a jam that another path has met at this slot.
 fn Search.known_jam(self, choice: Choice) -> BitSet? {
+  proved require @faces(choice)
+  claim if result is some(jam) { is_jam(jam, @pieces, @unplaced, choice.slot) } by {
+    jam = result else BitSet()
+    if choice.candidates.first() is some(late) and @pieces[late].starts.last < choice.slot {
+      late_piece_is_jam(late, jam, @pieces, @unplaced, choice.slot)
+    } else {
+      wider_jam(jam, jam, jam, @unplaced, @pieces, choice.slot)
+    }
+  }
+
   if choice.candidates.first() is some(piece) and @pieces[piece].starts.last < choice.slot {
     return BitSet.of([piece])
   }
@@ -129,6 +207,17 @@ fn Search.known_jam(self, choice: Choice) -> BitSet? {
 }
 
 fn Search.try_next(edit self, edit choice: Choice) -> Step {
+  proved require @faces(choice) and choice.has_failed_so_far(@pieces)
+  claim @pieces == old @pieces and @is_up_to_date()
+  claim choice.slot == old choice.slot and identical(choice.unplaced, old choice.unplaced)
+  claim if result is :forward(slot) {
+    choice.leads_to(slot, @unplaced, @pieces) and placed_have_arrived(@unplaced, slot, @pieces)
+  }
+
+  claim if result is :back(jam) {
+    identical(@unplaced, old @unplaced) and is_jam(jam, @pieces, @unplaced, choice.slot)
+  }
+
   move = @next_move(choice) else return :back(@jam_of_exhausted(choice))
   if not choice.tried.is_empty() and @find_crowd(choice) is some(crowd) { return :back(crowd) }
   :forward(@make(edit choice, move))
@@ -139,6 +228,13 @@ type Move = place(Size) | wait
 
 // Returns none if nothing else is worth a try.
 fn Search.next_move(self, choice: Choice) -> Move? {
+  proved require @faces(choice)
+  claim if result is some(:place(piece)) {
+    choice.is_ready(piece, @pieces) and not choice.is_walled_off(piece, @pieces)
+  }
+
+  claim if result is none { choice.has_nothing_to_try(@pieces) }
+
   is_worth_ending_sooner = @is_worth_ending_sooner(choice)
   for piece in choice.candidates {
     if choice.tried.has(:place(piece)) or @wall_in_way(choice, piece) is not none { continue }
@@ -150,6 +246,19 @@ fn Search.next_move(self, choice: Choice) -> Move? {
 
 // Returns the first slot that's free after the move.
 fn Search.make(edit self, edit choice: Choice, move: Move) -> Int {
+  proved require @faces(choice) and choice.has_failed_so_far(@pieces)
+  proved require if move is :place(piece) {
+    choice.is_ready(piece, @pieces) and not choice.is_walled_off(piece, @pieces)
+  }
+
+  claim @pieces == old @pieces
+    and @is_up_to_date()
+    and placed_have_arrived(@unplaced, result, @pieces)
+  claim choice.slot == old choice.slot and identical(choice.unplaced, old choice.unplaced)
+  claim choice.leads_to(result, @unplaced, @pieces) by {
+    unfold choice.leads_to(result, @unplaced, @pieces)
+  }
+
   free_slot = match move {
     :place(piece) => {
       @ready.remove(piece)
@@ -166,14 +275,34 @@ fn Search.make(edit self, edit choice: Choice, move: Move) -> Int {
 
 // Whether every try so far has kept a jammed piece waiting after it arrived.
 fn Search.is_worth_ending_sooner(self, choice: Choice) -> Bool {
+  claim result or choice.has_kept_none_waiting(@pieces)
+
   soonest_free = choice.soonest_free else return true
-  choice.jam.iter().any(piece => choice.slot < @arrival_of(piece) < soonest_free)
+  first_in(choice.jam, 0, piece => choice.slot < @arrival_of(piece) < soonest_free) is not none
 }
 
 // Whether a jammed piece is ready, and is this candidate's size.
 fn Search.stands_for_jammed(self, choice: Choice, candidate: Size) -> Bool {
-  choice.jam.iter_from(candidate).first_where(piece => @ready.has(piece)) is some(jammed)
+  proved require @faces(choice)
+  claim if choice.stands_for_jammed(candidate, @pieces) { result }
+
+  first_in(choice.jam, candidate, piece => @ready.has(piece)) is some(jammed)
     and @pieces[jammed].size == @pieces[candidate].size
+}
+
+// Proofs don't know that a BitSet's iterator misses nothing, so this steps through the set itself.
+inline fn first_in(set: BitSet, from: Size, is_wanted: fn(Size) -> Bool) -> Size? {
+  var next: Int = from
+  while set.first_from(next) is some(piece) {
+    invariant from <= next and every passed: Size {
+      if from <= passed < next and set.has(passed) { not is_wanted(passed) }
+    }
+
+    if is_wanted(piece) { return piece }
+    next = piece + 1
+  }
+
+  none
 }
 
 fn Search.wall_in_way(self, choice: Choice, candidate: Size) -> Size? {
@@ -181,7 +310,16 @@ fn Search.wall_in_way(self, choice: Choice, candidate: Size) -> Size? {
   if choice.slot + @pieces[candidate].size > @arrival_of(wall) { wall } else { none }
 }
 
-fn Search.take_back(edit self, edit choice: Choice, jam: BitSet) {
+fn Search.take_back(edit self, edit choice: Choice, jam: BitSet, reached: ProofOnly<Int>) {
+  proved require @is_up_to_date() and choice.leads_to(reached, @unplaced, @pieces)
+  proved require is_jam(jam, @pieces, @unplaced, reached)
+  claim @pieces == old @pieces and @faces(choice)
+  claim choice.slot == old choice.slot and identical(choice.unplaced, old choice.unplaced)
+  claim choice.has_failed_so_far(@pieces) by {
+    latest_move_has_failed(old choice, choice, jam, reached, old @unplaced, @pieces)
+  }
+
+  proof unfold choice.leads_to(reached, @unplaced, @pieces)
   @move_to(choice.slot)
   if choice.tried.last() is some(:place(piece)) {
     @ready.add(piece)
@@ -194,8 +332,21 @@ fn Search.take_back(edit self, edit choice: Choice, jam: BitSet) {
 // Returns the jam of a choice that has nothing left to try. To be a jam with no
 // other pieces about, it has to include whatever kept its own pieces from being tried.
 fn Search.jam_of_exhausted(self, choice: Choice) -> BitSet {
+  proved require @faces(choice)
+    and choice.has_failed_so_far(@pieces)
+    and choice.has_nothing_to_try(@pieces)
+  claim is_jam(result, @pieces, @unplaced, choice.slot) by {
+    exhausted_choice_is_jammed(choice, result, @pieces)
+    wider_jam(result, choice.unplaced, result, @unplaced, @pieces, choice.slot)
+  }
+
   var jam = choice.jam
-  for piece in choice.candidates {
+  for at, piece in choice.candidates {
+    invariant is_subset(choice.jam, jam)
+    invariant every candidate in choice.candidates[..at] {
+      if choice.stands_for_jammed(candidate, @pieces) { choice.is_stopped(candidate, jam, @pieces) }
+    }
+
     if @stands_for_jammed(choice, piece) { jam.add(@wall_in_way(choice, piece) else piece) }
   }
 
@@ -204,9 +355,16 @@ fn Search.jam_of_exhausted(self, choice: Choice) -> BitSet {
 
 // Looks for a jam that would make any further try useless.
 fn Search.find_crowd(edit self, choice: Choice) -> BitSet? {
+  claim identical(self, Search { ..old self, deadlines: @deadlines })
+  claim if result is some(jam) { is_jam(jam, @pieces, @unplaced, choice.slot) }
+
   deadlines = @deadlines.take() else Deadlines(@pieces, @walls)
   var units: List<Size> = [1]
-  for piece in choice.jam.iter() { units.push_unique(@pieces[piece].size) }
+  for piece in choice.jam.iter() {
+    invariant every unit in units { unit >= 1 }
+
+    units.push_unique(@pieces[piece].size)
+  }
 
   var crowd: BitSet? = none
   for unit in units {
