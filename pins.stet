@@ -9,6 +9,7 @@ import ./src/explanation
 import ./src/instruction
 import ./src/layout
 import ./src/order { Order }
+import ./src/proofs/seating { name_only_ranks_below }
 import ./src/ranking { Ranking }
 import ./src/rule { Rule, is_named }
 import ./src/settle { Losses }
@@ -123,6 +124,7 @@ fn settle_by_priority<Item: Owned>(
   size: Size,
 ) -> Losses {
   proved require are_in_source_order(rules, instructions.size)
+    and name_only_ranks_below(size, rules)
   claim every rule in rules {
     if result.get(rule.source) is some(winners) {
       every winner in winners {

@@ -1,6 +1,9 @@
 // Joins the items that rules keep together into blocks, and works out where each block may start.
 
+part proofs/block
+
 import ./packing { Piece }
+import ./proofs/seating { Seating, is_clash, name_only_ranks_below }
 import ./rule { Rule, Window }
 
 // Items that take consecutive slots, in this order. An item that's tied to no other is a block of
@@ -26,12 +29,40 @@ pub data Clash { ranks: List<Size> }
 // Returns blocks that hold just the items that the rules name, for a list of `size` items. Each
 // block has somewhere to start, but there may not be room for them all.
 pub fn join(rules: [Rule], size: Size) -> List<Block> fails Clash {
+  proved require name_only_ranks_below(size, rules)
+  claim if fails clash { is_clash(clash.ranks, rules, size) }
+  claim if succeeds {
+    every block in result { block.ranks.size > 0 and block.follows_from(rules, size) }
+  }
+
+  claim if succeeds { share_no_item(result) }
+
   var members = members_of(rules, size), blocks = List<Block>()
   heads = members.filter_map((rank, member) => if member.leader is none { rank } else { none })
-  for head in heads { blocks.push(remove_block(edit members, head)) }
+  for at, head in heads {
+    invariant all_follow_from(rules, members, size)
+      and every rank: Size { is_linked(rank, members) }
+    invariant every rank: Size {
+      if members.get(rank) is some(member) and member.leader is none { heads[at..].has(rank) }
+    }
+
+    invariant every block in blocks { block.ranks.size > 0 and block.follows_from(rules, size) }
+    invariant every block in blocks {
+      every rank in block.ranks { not members.has(rank) }
+    }
+
+    invariant share_no_item(blocks)
+
+    blocks.push(remove_block(edit members, head, proof_only(rules), proof_only(size)))
+  }
 
   // Any item that no head leads to is in a ring.
-  if not members.is_empty() { fail Clash { ranks: members.keys() } }
+  if not members.is_empty() {
+    ring = members.keys()
+    proof ring_is_clash(ring, rules, size)
+    fail Clash { ranks: ring }
+  }
+
   blocks
 }
 
@@ -39,20 +70,43 @@ pub fn join(rules: [Rule], size: Size) -> List<Block> fails Clash {
 type Member { slots: Window, leader: Size? = none, follower: Size? = none }
 
 fn members_of(rules: [Rule], size: Size) -> Map<Size, Member> fails Clash {
+  proved require name_only_ranks_below(size, rules)
+  claim if fails clash { is_clash(clash.ranks, rules, size) }
+  claim if succeeds {
+    all_follow_from(rules, result, size) and every rank: Size { is_linked(rank, result) }
+  }
+
   unbound = Member { slots: Window { first: 0, last: size - 1 } }
   var members = Map<Size, Member>()
   for rule in rules {
+    invariant all_follow_from(rules, members, size)
+    invariant every rank: Size { is_linked(rank, members) }
+
     edit member = members.get_or_insert(rule.rank, unbound)
     match rule.demand {
       :inside(window) => member.slots = member.slots.intersection(window)
       :after(leader_rank) => {
         if member.leader is some(rival) and rival != leader_rank {
+          proof fork_is_clash(
+            [rule.rank],
+            (rule.rank, rival),
+            (rule.rank, leader_rank),
+            rules,
+            size,
+          )
           fail Clash { ranks: [rule.rank] }
         }
 
         member.leader = leader_rank
         edit leader = members.get_or_insert(leader_rank, unbound)
         if leader.follower is some(rival) and rival != rule.rank {
+          proof fork_is_clash(
+            [rival, rule.rank],
+            (rival, leader_rank),
+            (rule.rank, leader_rank),
+            rules,
+            size,
+          )
           fail Clash { ranks: [rival, rule.rank] }
         }
 
@@ -64,11 +118,32 @@ fn members_of(rules: [Rule], size: Size) -> Map<Size, Member> fails Clash {
   members
 }
 
-fn remove_block(edit members: Map<Size, Member>, head: Size) -> Block fails Clash {
+fn remove_block(
+  edit members: Map<Size, Member>,
+  head: Size,
+  rules: ProofOnly<List<Rule>>,
+  size: ProofOnly<Size>,
+) -> Block fails Clash {
+  proved require all_follow_from(rules, members, size)
+    and every rank: Size { is_linked(rank, members) }
+  claim if fails clash { is_clash(clash.ranks, rules, size) }
+  claim if succeeds { result.ranks.has(head) and result.follows_from(rules, size) }
+  claim if succeeds { are_removed(result.ranks, old members, members) }
+  claim if succeeds {
+    every rank: Size { is_linked(rank, members) }
+  }
+
   var block = Block { ranks: [], starts: Window { first: 0, last: Int.max_value() } }
   var next: Size? = head
   while next is some(rank) {
     decreases members.size
+    invariant are_removed(block.ranks, old members, members)
+    invariant block.follows_from(rules, size)
+    invariant every other: Size { other == next or is_linked(other, members) }
+    invariant block.ranks.has(head) or next == head
+    invariant if block.ranks.last() is some(leader) and next is some(follower) {
+      is_tied(follower, leader, rules)
+    }
 
     member = members.swap_remove(rank) else panic("an item follows at most one other")
     block.starts = block.starts.intersection(member.slots.shifted(-block.size()))
@@ -76,6 +151,10 @@ fn remove_block(edit members: Map<Size, Member>, head: Size) -> Block fails Clas
     next = member.follower
   }
 
-  if block.starts.is_empty() { fail Clash { ranks: block.ranks } }
+  if block.starts.is_empty() {
+    proof nowhere_to_start_is_clash(block, rules, size)
+    fail Clash { ranks: block.ranks }
+  }
+
   block
 }

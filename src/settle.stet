@@ -1,7 +1,11 @@
 // Decides which rules are honored, and which rules each of the others yields to.
 
-import ./block { Clash }
-import ./packing
+part proofs/settle
+
+import ./block { Block, Clash, block_is_seated_whole, share_no_item }
+import ./packing { Piece }
+import ./proofs/fit { Packing, cannot_fit }
+import ./proofs/seating { Seating, is_clash, name_only_ranks_below }
 import ./rule { Rule }
 
 // For the source of each rule that isn't honored, the sources of the rules that it yields to,
@@ -11,7 +15,7 @@ pub type Losses = Map<Size, List<Size>>
 // Takes the rules strongest first, and honors each one that some list of `size` items can meet
 // along with those honored so far.
 pub fn settle(rules: [Rule], size: Size) -> Losses {
-  proved require rules.all_distinct(rule => rule.source)
+  proved require rules.all_distinct(rule => rule.source) and name_only_ranks_below(size, rules)
   claim blames_earlier_winners(result, rules)
 
   var honored = List<Rule>(), losses = Losses()
@@ -32,6 +36,7 @@ pub fn settle(rules: [Rule], size: Size) -> Losses {
 
 // Drops each suspect that the loser would lose without, weakest first.
 fn winners_over(loser: Rule, take suspects: List<Rule>, size: Size) -> List<Size> {
+  proved require name_only_ranks_below(size, suspects + [loser])
   claim every source in result {
     any rule in old suspects { rule.source == source }
   }
@@ -64,9 +69,15 @@ fn are_twins(a: Rule, b: Rule, rules: [Rule]) -> Bool {
 }
 
 fn find_clash(newcomer: Rule, others: [Rule], size: Size) -> Clash? {
+  proved require name_only_ranks_below(size, others + [newcomer])
+  claim if result is some(clash) { is_clash(clash.ranks, others + [newcomer], size) }
+
   blocks = block.join(others + [newcomer], size) catch clash { return clash }
-  jam = try packing.find_jam(block.pieces_of(blocks), 0)
-  Clash { ranks: jam.flat_map(id => blocks[id].ranks) }
+  pieces = block.pieces_of(blocks)
+  jam = try packing.find_jam(pieces, 0)
+  ranks = jam.flat_map(id => blocks[id].ranks)
+  proof jam_is_clash(jam, pieces, blocks, ranks, others + [newcomer], size)
+  Clash { ranks }
 }
 
 fn involved_in(clash: Clash, rules: [Rule]) -> List<Rule> {

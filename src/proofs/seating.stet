@@ -1,0 +1,41 @@
+// What it means that no list meets some rules. None of this runs.
+
+import /src/rule { Rule }
+
+// A list that could be built, as the slot of each rank.
+pub spec data Seating { slots: List<Int> }
+
+pub spec fn Seating.slot(self, rank: Int) -> Int { @slots.get(rank) else -1 }
+
+pub spec fn Seating.is_list_of(self, size: Int) -> Bool {
+  @slots.size == size and every rank, slot in @slots {
+    0 <= slot < size and every other in 0..rank { @slots[other] != slot }
+  }
+}
+
+pub spec fn Seating.meets(self, rule: Rule) -> Bool {
+  match rule.demand {
+    :inside(window) => window.first <= @slot(rule.rank) <= window.last
+    :after(leader) => @slot(rule.rank) == @slot(leader) + 1
+  }
+}
+
+pub spec fn Seating.meets_those_on(self, ranks: [Size], rules: [Rule]) -> Bool {
+  every rule in rules {
+    if ranks.has(rule.rank) { @meets(rule) }
+  }
+}
+
+pub spec fn name_only_ranks_below(size: Int, rules: [Rule]) -> Bool {
+  every rule in rules {
+    rule.rank < size and if rule.demand is :after(leader) { leader < size } else { true }
+  }
+}
+
+// Whether no list of `size` items meets all the rules that are on the items of these ranks.
+pub spec fn is_clash(ranks: [Size], rules: [Rule], size: Int) -> Bool {
+  opaque
+  every seating: Seating {
+    not (seating.is_list_of(size) and seating.meets_those_on(ranks, rules))
+  }
+}
