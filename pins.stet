@@ -3,13 +3,15 @@
 
 pub module
 
+part src/proofs/pins
+
 import ./src/block { Block }
 import ./src/explainer { Explainer }
 import ./src/explanation
 import ./src/instruction
 import ./src/layout
 import ./src/order { Order }
-import ./src/proofs/seating { name_only_ranks_below }
+import ./src/proofs/seating { Seating, is_shut_out, name_only_ranks_below, still_shut_out }
 import ./src/ranking { Ranking }
 import ./src/rule { Rule, is_named }
 import ./src/settle { Losses }
@@ -75,9 +77,26 @@ pub fn arrange<Item: Key + Copy + Owned>(
     }
   }
 
+  // It yields only if no order of the items meets it along with those, and is called impossible
+  // only if no order meets it at all. So it's honored whenever it can hold with the stronger
+  // honored ones.
+  claim if succeeds {
+    every at, outcome in result.outcomes {
+      match outcome {
+        :yielded(winners) => no_list_meets(at, winners, instructions, ranked)
+        :impossible => no_list_meets(at, [], instructions, ranked)
+        :honored | :absent(_) => true
+      }
+    }
+  }
+
   ranking = Ranking<Item>.new(ranked)
   rules = ranking.rules_for(instructions)
   losses = settle_by_priority(rules, instructions, ranked.size)
+  prove every loser, winners in losses { no_list_meets(loser, winners, instructions, ranked) } by {
+    shut_out_rule_has_no_list(loser, winners, rules, instructions, ranked, ranking)
+  }
+
   honored = rules.filter(rule => not losses.has(rule.source))
   blocks = block.join(honored, ranked.size) catch _ { panic("honored rules don't clash") }
   order = order_for(blocks, honored, ranked.size)
@@ -135,7 +154,15 @@ fn settle_by_priority<Item: Owned>(
     }
   }
 
-  settle.settle(strongest_first(rules, instructions), size)
+  claim every loser, winners in result { is_shut_out(loser, winners, rules, size) }
+
+  sorted = strongest_first(rules, instructions)
+  losses = settle.settle(sorted, size)
+  prove every loser, winners in losses { is_shut_out(loser, winners, rules, size) } by {
+    still_shut_out(loser, winners, sorted, rules, size)
+  }
+
+  losses
 }
 
 // The sort is stable, so of two equal priorities the earlier instruction stays first.
@@ -166,17 +193,28 @@ fn outcome_of<Item: Owned>(take absent: List<Item>, losses: Losses, source: Size
   if winners.is_empty() { :impossible } else { :yielded(winners) }
 }
 
-spec fn are_in_source_order(rules: [Rule], source_count: Int) -> Bool {
-  every later, rule in rules {
-    rule.source < source_count and every at in 0..later { rules[at].source < rule.source }
-  }
-}
-
 // Compares the instructions at two indexes.
 spec fn is_stronger<Item: Owned>(one: Int, other: Int, instructions: [Instruction<Item>]) -> Bool {
   instructions.get(one) is some(a)
     and instructions.get(other) is some(b)
     and (a.priority > b.priority or (a.priority == b.priority and one < other))
+}
+
+// Whether every order of the items breaks the instruction at index `loser`, or one of the winners.
+spec fn no_list_meets<Item: Owned + Equal>(
+  loser: Int,
+  winners: [Size],
+  instructions: [Instruction<Item>],
+  ranked: [Item],
+) -> Bool {
+  opaque
+  every list: List<Item> {
+    if is_permutation(list, ranked) {
+      any at, each in instructions {
+        (at == loser or winners.has(at)) and not each.is_true_of(list, ranked)
+      }
+    }
+  }
 }
 
 // Whether an honored instruction names the item.

@@ -5,7 +5,7 @@ part proofs/settle
 import ./block { Block, Clash, block_is_seated_whole, share_no_item }
 import ./packing { Piece }
 import ./proofs/fit { Packing, cannot_fit }
-import ./proofs/seating { Seating, is_clash, name_only_ranks_below }
+import ./proofs/seating { Seating, is_clash, is_shut_out, name_only_ranks_below, still_shut_out }
 import ./rule { Rule }
 
 // For the source of each rule that isn't honored, the sources of the rules that it yields to,
@@ -17,15 +17,21 @@ pub type Losses = Map<Size, List<Size>>
 pub fn settle(rules: [Rule], size: Size) -> Losses {
   proved require rules.all_distinct(rule => rule.source) and name_only_ranks_below(size, rules)
   claim blames_earlier_winners(result, rules)
+  claim every loser, winners in result { is_shut_out(loser, winners, rules, size) }
 
   var honored = List<Rule>(), losses = Losses()
   for at, rule in rules {
     invariant blames_earlier_winners(losses, rules[..at])
     invariant every winner in honored { rules[..at].has(winner) and not losses.has(winner.source) }
     invariant every later in at..rules.size { not losses.has(rules[later].source) }
+    invariant every loser, winners in losses { is_shut_out(loser, winners, rules, size) }
 
     if find_clash(rule, honored, size) is some(clash) {
-      losses[rule.source] = winners_over(rule, involved_in(clash, honored), size)
+      suspects = involved_in(clash, honored)
+      spec involved = suspects + [rule]
+      proof involved_rules_cannot_hold(clash.ranks, honored + [rule], involved, size)
+      losses[rule.source] = winners_over(rule, suspects, size)
+      proof still_shut_out(rule.source, losses[rule.source], involved, rules, size)
     } else {
       honored.push(rule)
     }
@@ -37,6 +43,8 @@ pub fn settle(rules: [Rule], size: Size) -> Losses {
 // Drops each suspect that the loser would lose without, weakest first.
 fn winners_over(loser: Rule, take suspects: List<Rule>, size: Size) -> List<Size> {
   proved require name_only_ranks_below(size, suspects + [loser])
+  proved require cannot_all_hold(suspects + [loser], size)
+  claim is_shut_out(loser.source, result, old suspects + [loser], size)
   claim every source in result {
     any rule in old suspects { rule.source == source }
   }
@@ -46,18 +54,32 @@ fn winners_over(loser: Rule, take suspects: List<Rule>, size: Size) -> List<Size
     decreases suspects.size
     invariant every rule in suspects { (old suspects).has(rule) }
     invariant every rule in winners { (old suspects).has(rule) }
+    invariant cannot_all_hold(suspects + winners + [loser], size)
 
+    proof same_rules_cannot_hold(
+      suspects + [weakest] + winners + [loser],
+      suspects + winners + [weakest, loser],
+      size,
+    )
     others = suspects[..] + winners[..]
     if winners.last() is some(winner) and are_twins(weakest, winner, others + [loser]) {
       winners.push(weakest)
     } else if find_clash(loser, others, size) is some(clash) {
       suspects = involved_in(clash, suspects)
+      proof involved_rules_cannot_hold(
+        clash.ranks,
+        others + [loser],
+        suspects + winners + [loser],
+        size,
+      )
     } else {
       winners.push(weakest)
     }
   }
 
-  winners.reversed().map(rule => rule.source)
+  sources = winners.reversed().map(rule => rule.source)
+  proof loser_is_shut_out(loser, winners, sources, old suspects + [loser], size)
+  sources
 }
 
 // Whether two rules ask the same of items that no other rule names. If a clash needs one of them,

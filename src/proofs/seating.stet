@@ -39,3 +39,33 @@ pub spec fn is_clash(ranks: [Size], rules: [Rule], size: Int) -> Bool {
     not (seating.is_list_of(size) and seating.meets_those_on(ranks, rules))
   }
 }
+
+// Whether it breaks the rule from the loser's source, or one from a winner's.
+pub spec fn Seating.breaks_one(self, loser: Size, winners: [Size], rules: [Rule]) -> Bool {
+  any rule in rules {
+    (rule.source == loser or winners.has(rule.source)) and not @meets(rule)
+  }
+}
+
+// Whether no list of `size` items meets the loser's rule along with the winners'.
+pub spec fn is_shut_out(loser: Size, winners: [Size], rules: [Rule], size: Int) -> Bool {
+  opaque
+  every seating: Seating {
+    if seating.is_list_of(size) { seating.breaks_one(loser, winners, rules) }
+  }
+}
+
+pub proof fn still_shut_out(
+  loser: Size,
+  winners: [Size],
+  some_rules: [Rule],
+  rules: [Rule],
+  size: Int,
+) {
+  require is_shut_out(loser, winners, some_rules, size),
+    every rule in some_rules { rules.has(rule) }
+  claim is_shut_out(loser, winners, rules, size)
+
+  unfold is_shut_out(loser, winners, some_rules, size)
+  unfold is_shut_out(loser, winners, rules, size)
+}

@@ -1,0 +1,81 @@
+// Why rules that no list meets come from instructions that no list meets.
+
+part of pins
+
+spec fn are_in_source_order(rules: [Rule], source_count: Int) -> Bool {
+  every later, rule in rules {
+    rule.source < source_count and every at in 0..later { rules[at].source < rule.source }
+  }
+}
+
+// Whether each rule is the one for its source.
+spec fn are_rules_for<Item: Key + Copy + Owned>(
+  instructions: [Instruction<Item>],
+  rules: [Rule],
+  ranking: Ranking<Item>,
+) -> Bool {
+  every rule in rules {
+    rule.source < instructions.size
+      and ranking.rule_for(instructions[rule.source], rule.source) == rule
+  }
+}
+
+spec fn seating_of<Item: Owned + Equal>(list: [Item], ranked: [Item]) -> Seating {
+  Seating { slots: ranked.map(item => list.find(item) else -1) }
+}
+
+proof fn seating_follows_list<Item: Owned + Equal>(list: [Item], ranked: [Item]) {
+  require is_permutation(list, ranked), ranked.all_distinct(item => item)
+
+  spec seating = seating_of(list, ranked)
+  claim seating.is_list_of(ranked.size), list.size == ranked.size, list.all_distinct(item => item)
+  claim every rank, item in ranked { list.find(item) == seating.slot(rank) }
+}
+
+proof fn true_instruction_meets_rule<Item: Key + Copy + Owned>(
+  each: Instruction<Item>,
+  rule: Rule,
+  list: [Item],
+  ranked: [Item],
+  ranking: Ranking<Item>,
+) {
+  require ranking.is_index_of(ranked), ranking.rule_for(each, rule.source) == rule
+  require is_permutation(list, ranked), ranked.all_distinct(item => item)
+  claim if each.is_true_of(list, ranked) { seating_of(list, ranked).meets(rule) }
+
+  seating_follows_list(list, ranked)
+}
+
+proof fn shut_out_rule_has_no_list<Item: Key + Copy + Owned>(
+  loser: Size,
+  winners: [Size],
+  rules: [Rule],
+  instructions: [Instruction<Item>],
+  ranked: [Item],
+  ranking: Ranking<Item>,
+) {
+  require ranking.is_index_of(ranked),
+    ranked.all_distinct(item => item),
+    are_rules_for(instructions, rules, ranking)
+  require is_shut_out(loser, winners, rules, ranked.size)
+  claim no_list_meets(loser, winners, instructions, ranked)
+
+  prove every list: List<Item> {
+    if is_permutation(list, ranked) {
+      any at, each in instructions {
+        (at == loser or winners.has(at)) and not each.is_true_of(list, ranked)
+      }
+    }
+  } by {
+    seating_follows_list(list, ranked)
+    unfold is_shut_out(loser, winners, rules, ranked.size)
+    prove seating_of(list, ranked).breaks_one(loser, winners, rules)
+    prove every rule in rules {
+      if instructions[rule.source].is_true_of(list, ranked) { seating_of(list, ranked).meets(rule) }
+    } by {
+      true_instruction_meets_rule(instructions[rule.source], rule, list, ranked, ranking)
+    }
+  }
+
+  unfold no_list_meets(loser, winners, instructions, ranked)
+}
