@@ -34,6 +34,9 @@ pub type Arrangement<Item: Key + Copy + Owned> {
   ranking: Ranking<Item>,
   explainer: Explainer,
 }
+  claim is_in_order(@items, @explainer.order, @ranking)
+  claim are_rules_for(@instructions, @explainer.honored, @ranking)
+  claim every rule in @explainer.honored { @outcomes.get(rule.source) is some(:honored) }
 
 // Builds one list from the ranked items, best first, and the instructions. Taking the strongest
 // first, it honors each instruction that some list can meet along with those honored so far.
@@ -90,6 +93,9 @@ pub fn arrange<Item: Key + Copy + Owned>(
     }
   }
 
+  // The claims of `explain` are about this ranking and these instructions.
+  claim if succeeds { result.is_for(ranked, instructions) }
+
   ranking = Ranking<Item>.new(ranked)
   rules = ranking.rules_for(instructions)
   losses = settle_by_priority(rules, instructions, ranked.size)
@@ -120,6 +126,16 @@ pub fn arrange<Item: Key + Copy + Owned>(
 
 // Says where an item is and why, or returns none if it isn't in the list.
 pub fn Arrangement.explain(self, item: Item) -> Explanation<Item>? {
+  claim (result is none) == not @items.has(item)
+  claim if result is some(told) {
+    told.item == item
+      and @ranking.rank_of(item) == told.ranked_place - 1
+      and @items.find(item) == told.place - 1
+  }
+
+  // It leaves out whether the instruction that's named is the one that put the item there.
+  claim if result is some(told) { @bears_out(told) }
+
   rank = try @ranking.rank_of(item)
   reason: Reason<Item> = match @explainer.cause_of(rank) {
     :instructed(source) => :instructed(source, @instructions[source])
@@ -134,6 +150,10 @@ pub fn Arrangement.explain(self, item: Item) -> Explanation<Item>? {
 }
 
 fn Arrangement.items_ranked(self, ranks: [Size]) -> List<Item> {
+  claim every item: Item {
+    result.has(item) == (@ranking.rank_of(item) is some(rank) and ranks.has(rank))
+  }
+
   ranks.map(rank => @items[@explainer.slot_of(rank)])
 }
 
@@ -191,6 +211,34 @@ fn outcome_of<Item: Owned>(take absent: List<Item>, losses: Losses, source: Size
   if not absent.is_empty() { return :absent(absent) }
   winners = losses.get(source) else return :honored
   if winners.is_empty() { :impossible } else { :yielded(winners) }
+}
+
+spec fn Arrangement.is_for(self, ranked: [Item], instructions: [Instruction<Item>]) -> Bool {
+  @ranking.is_index_of(ranked) and @instructions == instructions
+}
+
+spec fn Arrangement.bears_out(self, told: Explanation<Item>) -> Bool {
+  match told.reason {
+    :instructed(at, cause) => @has_honored(at, cause) and cause.item == told.item
+    :carried(at, cause) => @has_honored(at, cause) and comes_before(told.item, cause.item, @items)
+    :found_room(at, cause) => @has_honored(at, cause) and cause.action == :after(told.item)
+    :unmoved => told.place == told.ranked_place
+    :pushed_down(items) => told.place > told.ranked_place
+      and every other: Item { items.has(other) == @has_passed(other, told.item) }
+    :moved_up(items) => told.place < told.ranked_place
+      and every other: Item { items.has(other) == @has_passed(told.item, other) }
+  }
+}
+
+spec fn Arrangement.has_honored(self, at: Size, cause: Instruction<Item>) -> Bool {
+  @instructions.get(at) == cause and @outcomes.get(at) is some(:honored)
+}
+
+spec fn Arrangement.has_passed(self, item: Item, other: Item) -> Bool {
+  @ranking.rank_of(item) is some(rank)
+    and @ranking.rank_of(other) is some(better)
+    and better < rank
+    and comes_before(item, other, @items)
 }
 
 // Compares the instructions at two indexes.

@@ -4,7 +4,7 @@ part proofs/block
 
 import ./packing { Piece }
 import ./proofs/seating { Seating, is_clash, name_only_ranks_below }
-import ./rule { Rule, Window }
+import ./rule { Rule, Window, is_named }
 
 // Items that take consecutive slots, in this order. An item that's tied to no other is a block of
 // one.
@@ -35,7 +35,7 @@ pub fn join(rules: [Rule], size: Size) -> List<Block> fails Clash {
     every block in result { block.ranks.size > 0 and block.follows_from(rules, size) }
   }
 
-  claim if succeeds { share_no_item(result) }
+  claim if succeeds { share_no_item(result) and hold_each_named(result, rules) }
 
   var members = members_of(rules, size), blocks = List<Block>()
   heads = members.filter_map((rank, member) => if member.leader is none { rank } else { none })
@@ -52,6 +52,11 @@ pub fn join(rules: [Rule], size: Size) -> List<Block> fails Clash {
     }
 
     invariant share_no_item(blocks)
+    invariant every rank: Size {
+      if is_named(rank, rules) {
+        members.has(rank) or any block in blocks { block.ranks.has(rank) }
+      }
+    }
 
     blocks.push(remove_block(edit members, head, proof_only(rules), proof_only(size)))
   }
@@ -76,9 +81,19 @@ fn members_of(rules: [Rule], size: Size) -> Map<Size, Member> fails Clash {
     all_follow_from(rules, result, size) and every rank: Size { is_linked(rank, result) }
   }
 
+  claim if succeeds {
+    every rank: Size {
+      if is_named(rank, rules) { result.has(rank) }
+    }
+  }
+
   unbound = Member { slots: Window { first: 0, last: size - 1 } }
   var members = Map<Size, Member>()
-  for rule in rules {
+  for at, rule in rules {
+    invariant every rank: Size {
+      if is_named(rank, rules[..at]) { members.has(rank) }
+    }
+
     invariant all_follow_from(rules, members, size)
     invariant every rank: Size { is_linked(rank, members) }
 

@@ -3,9 +3,9 @@
 
 import bitset { BitSet }
 
-import ./block { Block }
-import ./order { Order }
-import ./rule { Rule, Window, named_ranks }
+import ./block { Block, hold_each_named }
+import ./order { Order, keeps_unnamed_in_order }
+import ./rule { Rule, Window, is_named, named_ranks }
 
 // A Reason, with sources in place of instructions and ranks in place of items.
 pub type Cause =
@@ -16,13 +16,23 @@ pub type Cause =
   | pushed_down(List<Size>)
   | moved_up(List<Size>)
 
-pub type Explainer { order: Order, honored: List<Rule>, blocks: List<Block>, touched: BitSet }
+pub type Explainer {
+  pub readonly order: Order,
+  pub readonly honored: List<Rule>,
+  blocks: List<Block>,
+  touched: BitSet,
+}
+  claim is_built_from(@order, @honored, @blocks)
+  claim every rank: Size { @touched.has(rank) == is_named(rank, @honored) }
 
 pub fn Explainer.new(
   take order: Order,
   take honored: List<Rule>,
   take blocks: List<Block>,
 ) -> Explainer {
+  proved require is_built_from(order, honored, blocks)
+  claim result.order == old order and result.honored == old honored
+
   touched = named_ranks(honored)
   Explainer { order, honored, blocks, touched }
 }
@@ -30,6 +40,9 @@ pub fn Explainer.new(
 pub fn Explainer.slot_of(self, rank: Size) -> Size { @order.slots[rank] }
 
 pub fn Explainer.cause_of(self, rank: Size) -> Cause {
+  proved require rank < @order.slots.size
+  claim @is_true_cause(result, rank)
+
   if @blocks.first_where(block => block.ranks.has(rank)) is some(own_block)
       and @cause_in_block(rank, own_block) is some(cause) {
     return cause
@@ -38,6 +51,18 @@ pub fn Explainer.cause_of(self, rank: Size) -> Cause {
   // What's left has kept its order with the untouched items, so only touched ones have crossed it.
   crossed =
     @blocks.flat_map(block => block.ranks.filter(other => @have_crossed(rank, other))).sorted()
+  prove if rank < @order.slots.size { @has_crossed_only_touched(rank) }
+  prove every other in crossed { @has_passed(rank, other) or @has_passed(other, rank) }
+  prove every block in @blocks {
+    every other in block.ranks {
+      if @has_passed(rank, other) or @has_passed(other, rank) { crossed.has(other) }
+    }
+  }
+
+  prove every other: Size {
+    crossed.has(other) == (@has_passed(rank, other) or @has_passed(other, rank))
+  }
+
   if @slot_of(rank) > rank { return :pushed_down(crossed.filter(other => other > rank)) }
   if @slot_of(rank) < rank { return :moved_up(crossed.filter(other => other < rank)) }
   :unmoved
@@ -45,6 +70,13 @@ pub fn Explainer.cause_of(self, rank: Size) -> Cause {
 
 // Returns none for the head of a block that sits just where an untouched item would.
 fn Explainer.cause_in_block(self, rank: Size, block: Block) -> Cause? {
+  proved require @blocks.has(block) and block.ranks.has(rank)
+  claim if result is some(cause) {
+    @is_true_cause(cause, rank)
+  } else {
+    @has_crossed_only_touched(rank)
+  }
+
   trades = @missed_trades(block)
   deciding = @deciding_rule(rank, block, trades)
   if deciding is some(rule) and rule.rank == rank { return :instructed(rule.source) }
@@ -84,6 +116,8 @@ fn Explainer.start_in_place_of(self, other: Block, mover: Block) -> Int {
 // Returns the block's start after a trade with the furthest untouched item that it has crossed. A
 // window that allows that one allows the nearer ones too.
 fn Explainer.furthest_untouched_trade(self, block: Block) -> Int? {
+  claim if result is none { @has_crossed_only_touched(block.head()) }
+
   head = block.head()
   start = @slot_of(head)
   if @order.ranks[..start].find_where(other => other > head and not @touched.has(other))
@@ -99,6 +133,10 @@ fn Explainer.furthest_untouched_trade(self, block: Block) -> Int? {
 // Returns the tightest rule that would send the block just here by itself, or that rules out one of
 // the trades. A tie goes to a rule on the item of this rank.
 fn Explainer.deciding_rule(self, rank: Size, block: Block, trades: [Trade]) -> Rule? {
+  claim if result is some(rule) {
+    @honored.has(rule) and 0 <= @slot_of(rule.rank) - @slot_of(block.head()) < block.size()
+  }
+
   anywhere = Window { first: 0, last: @order.ranks.size - block.size() }
   start = @slot_of(block.head())
 
@@ -127,4 +165,40 @@ fn Explainer.source_of_tie(self, follower: Size) -> Size {
 
 fn Explainer.have_crossed(self, rank: Size, other: Size) -> Bool {
   (other < rank) != (@slot_of(other) < @slot_of(rank))
+}
+
+spec fn is_built_from(order: Order, honored: [Rule], blocks: [Block]) -> Bool {
+  (every rule in honored { order.meets(rule) })
+    and keeps_unnamed_in_order(order.ranks, honored)
+    and hold_each_named(blocks, honored)
+    and every block in blocks { block.follows_from(honored, order.ranks.size) }
+}
+
+// Whether the first item was ranked below the second, and is now above it.
+spec fn Explainer.has_passed(self, rank: Size, other: Size) -> Bool {
+  other < rank < @order.slots.size and @order.slots[rank] < @order.slots[other]
+}
+
+spec fn Explainer.has_crossed_only_touched(self, rank: Size) -> Bool {
+  every other: Size {
+    if @has_passed(rank, other) or @has_passed(other, rank) { @touched.has(other) }
+  }
+}
+
+spec fn Explainer.is_true_cause(self, cause: Cause, rank: Size) -> Bool {
+  slot = @order.slots.get(rank) else return false
+  match cause {
+    :instructed(source) => any rule in @honored { rule.source == source and rule.rank == rank }
+    :carried(source) => any rule in @honored {
+      rule.source == source and @order.slots.get(rule.rank) is some(below) and slot < below
+    }
+    :found_room(source) => any rule in @honored {
+      rule.source == source and rule.demand == :after(rank)
+    }
+    :unmoved => slot == rank
+    :pushed_down(ranks) => slot > rank
+      and every other: Size { ranks.has(other) == @has_passed(other, rank) }
+    :moved_up(ranks) => slot < rank
+      and every other: Size { ranks.has(other) == @has_passed(rank, other) }
+  }
 }

@@ -69,6 +69,14 @@ pub spec fn share_no_item(blocks: [Block]) -> Bool {
   }
 }
 
+pub spec fn hold_each_named(blocks: [Block], rules: [Rule]) -> Bool {
+  every rank: Size {
+    if is_named(rank, rules) {
+      any block in blocks { block.ranks.has(rank) }
+    }
+  }
+}
+
 pub proof fn block_is_seated_whole(block: Block, seating: Seating, rules: [Rule], size: Int) {
   require block.ranks.size > 0, block.follows_from(rules, size)
   require seating.is_list_of(size), seating.meets_those_on(block.ranks, rules)

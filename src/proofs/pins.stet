@@ -20,6 +20,21 @@ spec fn are_rules_for<Item: Key + Copy + Owned>(
   }
 }
 
+// Whether the list has just the ranking's items, each in the slot that the order gives its rank.
+spec fn is_in_order<Item: Key + Copy + Owned>(
+  list: [Item],
+  order: Order,
+  ranking: Ranking<Item>,
+) -> Bool {
+  list.size == order.ranks.size
+    and (every slot, item in list { ranking.rank_of(item) == order.ranks[slot] })
+    and every item: Item {
+      if ranking.rank_of(item) is some(rank) {
+        rank < order.slots.size and list.find(item) == order.slots[rank]
+      }
+    }
+}
+
 spec fn seating_of<Item: Owned + Equal>(list: [Item], ranked: [Item]) -> Seating {
   Seating { slots: ranked.map(item => list.find(item) else -1) }
 }
