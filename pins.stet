@@ -8,7 +8,7 @@ part src/proofs/pins
 import ./src/block { Block }
 import ./src/explainer { Explainer }
 import ./src/explanation
-import ./src/instruction
+import ./src/instruction { is_stronger, no_list_meets }
 import ./src/layout
 import ./src/order { Order }
 import ./src/proofs/seating { Seating, is_shut_out, name_only_ranks_below, still_shut_out }
@@ -45,11 +45,25 @@ pub fn arrange<Item: Key + Copy + Owned>(
   instructions: [Instruction<Item>],
 ) -> Arrangement<Item> fails DuplicateItem {
   claim fails == not ranked.all_distinct(item => item)
+  claim if fails twice {
+    twice.first < twice.second < ranked.size and ranked[twice.first] == ranked[twice.second]
+  }
+
   claim if succeeds { is_permutation(result.items, ranked) }
   claim if succeeds { result.outcomes.size == instructions.size }
   claim if succeeds {
     every at, each in instructions {
       (result.outcomes[at] is :absent(_)) == not each.names_only(ranked)
+    }
+  }
+
+  claim if succeeds {
+    every at, each in instructions {
+      if result.outcomes[at] is :absent(items) {
+        every item: Item {
+          items.has(item) == (each.names(item) and not ranked.has(item))
+        }
+      }
     }
   }
 
@@ -239,30 +253,6 @@ spec fn Arrangement.has_passed(self, item: Item, other: Item) -> Bool {
     and @ranking.rank_of(other) is some(better)
     and better < rank
     and comes_before(item, other, @items)
-}
-
-// Compares the instructions at two indexes.
-spec fn is_stronger<Item: Owned>(one: Int, other: Int, instructions: [Instruction<Item>]) -> Bool {
-  instructions.get(one) is some(a)
-    and instructions.get(other) is some(b)
-    and (a.priority > b.priority or (a.priority == b.priority and one < other))
-}
-
-// Whether every order of the items breaks the instruction at index `loser`, or one of the winners.
-spec fn no_list_meets<Item: Owned + Equal>(
-  loser: Int,
-  winners: [Size],
-  instructions: [Instruction<Item>],
-  ranked: [Item],
-) -> Bool {
-  opaque
-  every list: List<Item> {
-    if is_permutation(list, ranked) {
-      any at, each in instructions {
-        (at == loser or winners.has(at)) and not each.is_true_of(list, ranked)
-      }
-    }
-  }
 }
 
 // Whether an honored instruction names the item.

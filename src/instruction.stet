@@ -90,3 +90,31 @@ pub spec fn Instruction.is_true_of<Item: Owned + Equal>(
 ) -> Bool {
   ranked.find(@item) is some(was) and list.find(@item) is some(now) and @is_true_at(list, was, now)
 }
+
+// Compares the instructions at two indexes.
+pub spec fn is_stronger<Item: Owned>(
+  one: Int,
+  other: Int,
+  instructions: [Instruction<Item>],
+) -> Bool {
+  instructions.get(one) is some(a)
+    and instructions.get(other) is some(b)
+    and (a.priority > b.priority or (a.priority == b.priority and one < other))
+}
+
+// Whether every order of the items breaks the instruction at index `loser`, or one of the winners.
+pub spec fn no_list_meets<Item: Owned + Equal>(
+  loser: Int,
+  winners: [Size],
+  instructions: [Instruction<Item>],
+  ranked: [Item],
+) -> Bool {
+  opaque
+  every list: List<Item> {
+    if is_permutation(list, ranked) {
+      any at, each in instructions {
+        (at == loser or winners.has(at)) and not each.is_true_of(list, ranked)
+      }
+    }
+  }
+}
