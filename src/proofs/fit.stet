@@ -2,7 +2,7 @@
 
 import bitset { BitSet }
 
-import /src/packing { Piece }
+import ../packing { Piece }
 
 // A start for each piece, by its index.
 pub spec data Packing { starts: List<Int> }

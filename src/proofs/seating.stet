@@ -1,6 +1,6 @@
 // What it means that no list meets some rules. None of this runs.
 
-import /src/rule { Rule }
+import ../rule { Rule }
 
 // A list that could be built, as the slot of each rank.
 pub spec data Seating { slots: List<Int> }
