@@ -63,3 +63,10 @@ test "forty sizes that are one slot short are refused at once" {
   by_wall = List.filled_by(40, at => (Size(at + 1), 0, room - 1))
   expect find_jam(pieces_of(by_wall + [(1, room, room)]), 0)?.size == 41
 }
+
+// No answer shows this shortcut either, since the try would fail.
+test "a piece that would run into a wall isn't tried" {
+  var search = Search(pieces_of([(2, 0, 5), (1, 1, 1)]))
+  search.move_to(0)
+  expect search.next_move(search.choice_at(0)) == :wait
+}

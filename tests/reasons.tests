@@ -1,7 +1,7 @@
 // Compares explanations with a model of the README's rules, and with what happens to an item when
 // the instruction that it was told of is taken away.
 
-import pins { Arrangement, Explanation, Instruction, Reason }
+import pins { Action, Arrangement, Explanation, Instruction, Reason }
 import random { Rng }
 
 import ./letters { ask, meets, place_in }
@@ -113,20 +113,27 @@ fn Call.modeled_reason(self, letter: Char, group: [Char], trades: [Trade]) -> Re
   :unmoved
 }
 
-test "every explanation is the one that the model gives" {
-  var rng = random.new(7 + each(0..5))
-  for _ in 0..1000 {
-    call = random_call(edit rng)
-    groups = call.groups()
-    for own, group in groups {
-      trades = call.trades(groups, own)
-      for item in group {
-        reason = call.modeled_reason(item, group, trades)
-        expect call.result.explain(item)
-          == Explanation { item, ranked_place: call.was(item), place: call.now(item), reason }
-      }
+fn expect_explained_as_modeled(call: Call) {
+  groups = call.groups()
+  for own, group in groups {
+    trades = call.trades(groups, own)
+    for item in group {
+      reason = call.modeled_reason(item, group, trades)
+      expect call.result.explain(item)
+        == Explanation { item, ranked_place: call.was(item), place: call.now(item), reason }
     }
   }
+}
+
+test "every explanation is the one that the model gives" {
+  var rng = random.new(7 + each(0..5))
+  for _ in 0..1000 { expect_explained_as_modeled(random_call(edit rng)) }
+}
+
+test "explanations of numbers of any size" (rows: List<(u8, Action<Char>)>) {
+  ranked = "cadb".char_list()
+  instructions = rows.map(((pick, action)) => ask(ranked[pick % 4], action))
+  expect_explained_as_modeled(Call.of(ranked, [ask('b', :after('a'))] + instructions))
 }
 
 fn pushes_down(instruction: Instruction<Char>) -> Bool {
