@@ -11,7 +11,7 @@ import ./src/explanation
 import ./src/instruction { is_stronger, no_list_meets }
 import ./src/layout
 import ./src/order { Order }
-import ./src/proofs/seating { Seating, is_shut_out, name_only_ranks_below, still_shut_out }
+import ./src/proofs/seating { Seating, is_shut_out, name_only_ranks_below }
 import ./src/ranking { Ranking }
 import ./src/rule { Rule, is_named }
 import ./src/settle { Losses }
@@ -190,13 +190,7 @@ fn settle_by_priority<Item: Owned>(
 
   claim every loser, winners in result { is_shut_out(loser, winners, rules, size) }
 
-  sorted = strongest_first(rules, instructions)
-  losses = settle.settle(sorted, size)
-  prove every loser, winners in losses { is_shut_out(loser, winners, rules, size) } by {
-    still_shut_out(loser, winners, sorted, rules, size)
-  }
-
-  losses
+  settle.settle(strongest_first(rules, instructions), size)
 }
 
 // The sort is stable, so of two equal priorities the earlier instruction stays first.

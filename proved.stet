@@ -85,8 +85,6 @@ proof fn list_breaks_a_winner(
   require list.size <= Size.max_items(),
     loser < instructions.size and instructions[loser].is_true_of(list, ranked)
   claim any at, each in instructions { winners.has(at) and not each.is_true_of(list, ranked) }
-
-  unfold no_list_meets(loser, winners, instructions, ranked)
 }
 
 proof fn swap_moves_only_two(list: [Text], one: Size, other: Size, ranked: [Text]) {
@@ -99,7 +97,4 @@ proof fn swap_moves_only_two(list: [Text], one: Size, other: Size, ranked: [Text
       each.names(list[one]) or each.names(list[other]) or each.is_true_of(swapped, ranked)
     }
   }
-
-  prove swapped.all_distinct(item => item)
-  prove every at, item in list { at == one or at == other or swapped.find(item) == at }
 }

@@ -89,11 +89,7 @@ fn members_of(rules: [Rule], size: Size) -> Map<Size, Member> fails Clash {
 
   unbound = Member { slots: Window { first: 0, last: size - 1 } }
   var members = Map<Size, Member>()
-  for at, rule in rules {
-    invariant every rank: Size {
-      if is_named(rank, rules[..at]) { members.has(rank) }
-    }
-
+  for rule in rules {
     invariant all_follow_from(rules, members, size)
     invariant every rank: Size { is_linked(rank, members) }
 
@@ -153,7 +149,6 @@ fn remove_block(
   while next is some(rank) {
     decreases members.size
     invariant are_removed(block.ranks, old members, members)
-    invariant block.follows_from(rules, size)
     invariant every other: Size { other == next or is_linked(other, members) }
     invariant block.ranks.has(head) or next == head
     invariant if block.ranks.last() is some(leader) and next is some(follower) {

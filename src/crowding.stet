@@ -44,9 +44,6 @@ fn entry_for(index: Size, pieces: [Piece], walls: [Size]) -> Entry {
 
   walls_above = walls[..walls.partition_point(wall => pieces[wall].starts.first < entry.deadline)]
   for wall in reverse walls_above {
-    invariant entry.index == index and entry.piece == piece
-    invariant if are_walls(walls, pieces) { entry.is_for(pieces) }
-
     wall_start = pieces[wall].starts.first
     if wall_start + pieces[wall].size + piece.size <= entry.deadline { break }
     entry.deadline = wall_start

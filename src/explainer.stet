@@ -51,7 +51,6 @@ pub fn Explainer.cause_of(self, rank: Size) -> Cause {
   // What's left has kept its order with the untouched items, so only touched ones have crossed it.
   crossed =
     @blocks.flat_map(block => block.ranks.filter(other => @have_crossed(rank, other))).sorted()
-  prove if rank < @order.slots.size { @has_crossed_only_touched(rank) }
   prove every other in crossed { @has_passed(rank, other) or @has_passed(other, rank) }
   prove every block in @blocks {
     every other in block.ranks {

@@ -70,6 +70,7 @@ type Choice {
   // The first slot that any try has left free, and the jams that the tries have led to.
   soonest_free: Int? = none,
   jam: BitSet = BitSet(),
+  // The pieces that were unplaced when the search came to this choice.
   unplaced: ProofOnly<BitSet>,
 }
 
@@ -99,12 +100,12 @@ fn Search.run(edit self, from: Int) -> BitSet? {
   var path = List<Choice>(), step = Step.forward(from)
   spec var reached = from
   while not @unplaced.is_empty() {
-    invariant @pieces == old @pieces and @is_up_to_date()
     invariant is_path(path, from, reached, @unplaced, @pieces)
     invariant if step is :forward(slot) {
       slot == reached and placed_have_arrived(@unplaced, slot, @pieces)
     }
 
+    // A jam that's carried back is real, for the pieces that are unplaced at that point.
     invariant if step is :back(jam) { is_jam(jam, @pieces, @unplaced, reached) }
 
     match take step {
@@ -121,9 +122,6 @@ fn Search.run(edit self, from: Int) -> BitSet? {
         proof same_pieces_same_path(path, from, choice.slot, choice.unplaced, @unplaced, @pieces)
         step = @try_next(edit choice)
         spec reached = if step is :forward(free) { free } else { choice.slot }
-        proof if step is :back(found) {
-          wider_jam(found, @unplaced, found, found, @pieces, choice.slot)
-        }
 
         match step {
           :forward(_) => path.push(choice)
@@ -143,15 +141,12 @@ fn Search.move_to(edit self, slot: Int) {
   claim @pieces == old @pieces and identical(@unplaced, old @unplaced)
 
   while @arrived < @arrivals.size and @arrival_of(@arrivals[@arrived]) <= slot {
-    invariant @is_up_to_date()
-
     @ready.add(@arrivals[@arrived])
     @arrived += 1
   }
 
   while @arrived > 0 and @arrival_of(@arrivals[@arrived - 1]) > slot {
     invariant @is_up_to_date()
-    invariant @arrived == @arrivals.size or @arrival_of(@arrivals[@arrived]) > slot
 
     @arrived -= 1
     @ready.remove(@arrivals[@arrived])
@@ -191,9 +186,7 @@ fn Search.known_jam(self, choice: Choice) -> BitSet? {
   proved require @faces(choice)
   claim if result is some(jam) { is_jam(jam, @pieces, @unplaced, choice.slot) } by {
     jam = result else BitSet()
-    if choice.candidates.first() is some(late) and @pieces[late].starts.last < choice.slot {
-      late_piece_is_jam(late, jam, @pieces, @unplaced, choice.slot)
-    } else {
+    if not (choice.candidates.first() is some(late) and @pieces[late].starts.last < choice.slot) {
       wider_jam(jam, jam, jam, @unplaced, @pieces, choice.slot)
     }
   }
@@ -255,9 +248,7 @@ fn Search.make(edit self, edit choice: Choice, move: Move) -> Int {
     and @is_up_to_date()
     and placed_have_arrived(@unplaced, result, @pieces)
   claim choice.slot == old choice.slot and identical(choice.unplaced, old choice.unplaced)
-  claim choice.leads_to(result, @unplaced, @pieces) by {
-    unfold choice.leads_to(result, @unplaced, @pieces)
-  }
+  claim choice.leads_to(result, @unplaced, @pieces)
 
   free_slot = match move {
     :place(piece) => {
@@ -310,6 +301,7 @@ fn Search.wall_in_way(self, choice: Choice, candidate: Size) -> Size? {
   if choice.slot + @pieces[candidate].size > @arrival_of(wall) { wall } else { none }
 }
 
+// Undoes the latest move, which met this jam at slot `reached`.
 fn Search.take_back(edit self, edit choice: Choice, jam: BitSet, reached: ProofOnly<Int>) {
   proved require @is_up_to_date() and choice.leads_to(reached, @unplaced, @pieces)
   proved require is_jam(jam, @pieces, @unplaced, reached)
@@ -319,7 +311,6 @@ fn Search.take_back(edit self, edit choice: Choice, jam: BitSet, reached: ProofO
     latest_move_has_failed(old choice, choice, jam, reached, old @unplaced, @pieces)
   }
 
-  proof unfold choice.leads_to(reached, @unplaced, @pieces)
   @move_to(choice.slot)
   if choice.tried.last() is some(:place(piece)) {
     @ready.add(piece)
@@ -337,7 +328,6 @@ fn Search.jam_of_exhausted(self, choice: Choice) -> BitSet {
     and choice.has_nothing_to_try(@pieces)
   claim is_jam(result, @pieces, @unplaced, choice.slot) by {
     exhausted_choice_is_jammed(choice, result, @pieces)
-    wider_jam(result, choice.unplaced, result, @unplaced, @pieces, choice.slot)
   }
 
   var jam = choice.jam

@@ -48,8 +48,6 @@ pub fn Ranking.rules_for(self, instructions: [Instruction<Item>]) -> List<Rule> 
 
   var rules = List<Rule>()
   for source, each in instructions {
-    invariant every rule in rules { rule.source < source }
-
     if @rule_for(each, source) is some(rule) { rules.push(rule) }
   }
 

@@ -56,11 +56,6 @@ fn winners_over(loser: Rule, take suspects: List<Rule>, size: Size) -> List<Size
     invariant every rule in winners { (old suspects).has(rule) }
     invariant cannot_all_hold(suspects + winners + [loser], size)
 
-    proof same_rules_cannot_hold(
-      suspects + [weakest] + winners + [loser],
-      suspects + winners + [weakest, loser],
-      size,
-    )
     others = suspects[..] + winners[..]
     if winners.last() is some(winner) and are_twins(weakest, winner, others + [loser]) {
       winners.push(weakest)
@@ -77,9 +72,7 @@ fn winners_over(loser: Rule, take suspects: List<Rule>, size: Size) -> List<Size
     }
   }
 
-  sources = winners.reversed().map(rule => rule.source)
-  proof loser_is_shut_out(loser, winners, sources, old suspects + [loser], size)
-  sources
+  winners.reversed().map(rule => rule.source)
 }
 
 // Whether two rules ask the same of items that no other rule names. If a clash needs one of them,

@@ -84,9 +84,7 @@ pub proof fn block_is_seated_whole(block: Block, seating: Seating, rules: [Rule]
   claim block.starts.first <= seating.slot(block.ranks[0]) <= block.starts.last
 
   start = seating.slot(block.ranks[0])
-  prove every at in 0..block.ranks.size { seating.slot(block.ranks[at]) == start + at }
   unfold may_start(block.ranks, start, rules, size)
-  prove may_start(block.ranks, start, rules, size)
 }
 
 proof fn nowhere_to_start_is_clash(block: Block, rules: [Rule], size: Int) {
@@ -98,8 +96,6 @@ proof fn nowhere_to_start_is_clash(block: Block, rules: [Rule], size: Int) {
   } by {
     block_is_seated_whole(block, seating, rules, size)
   }
-
-  unfold is_clash(block.ranks, rules, size)
 }
 
 // Two ties that share just their follower or just their leader would put two items in one slot.
@@ -114,8 +110,6 @@ proof fn fork_is_clash(
   require is_tied(one.0, one.1, rules), is_tied(other.0, other.1, rules)
   require (one.0 == other.0) != (one.1 == other.1)
   claim is_clash(ranks, rules, size)
-
-  unfold is_clash(ranks, rules, size)
 }
 
 // None of a ring's items could be the highest.
@@ -133,9 +127,5 @@ proof fn ring_is_clash(ranks: [Size], rules: [Rule], size: Int) {
     prove every slot in 0..size + 1 {
       every rank in ranks { seating.slot(rank) >= slot }
     }
-
-    prove seating.slot(ranks[0]) >= size
   }
-
-  unfold is_clash(ranks, rules, size)
 }

@@ -45,22 +45,15 @@ proof fn gap_is_not_overfull(spans: [Span], start: Int, end: Int, unit: Int) {
   decreases max(end - start, 0)
   claim units_by(end, spans, unit) <= units_by(start, spans, unit) + max(end - start, 0) / unit
 
-  if end <= start {
-    sum_le(spans, span => span.units_by(end, unit), span => span.units_by(start, unit))
-  } else if spans.find_where(span => span.end == end) is some(at) {
+  if end <= start { return }
+
+  // Take off the span that ends last, or else the last slot, which is empty.
+  if spans.find_where(span => span.end == end) is some(at) {
     last = spans[at]
     gap_is_not_overfull(spans, start, last.start, unit)
-    sum_differs_at(
-      spans,
-      at,
-      span => span.units_by(end, unit),
-      span => span.units_by(last.start, unit),
-    )
     whole_units_add_up(last.start - start, end - last.start, unit)
   } else {
     gap_is_not_overfull(spans, start, end - 1, unit)
-    sum_same(spans, span => span.units_by(end, unit), span => span.units_by(end - 1, unit))
-    whole_units_add_up(end - 1 - start, 1, unit)
   }
 }
 
@@ -86,10 +79,8 @@ proof fn gaps_are_not_overfull(
     top = pieces[index].starts.first
     bottom = top + pieces[index].size
     gaps_are_not_overfull(spans, walls[..walls.size - 1], pieces, from, top, unit)
-    sum_same(spans, span => span.units_by(bottom, unit), span => span.units_by(top, unit))
     gap_is_not_overfull(spans, bottom, end, unit)
   } else {
-    prove units_by(from, spans, unit) == 0
     gap_is_not_overfull(spans, from, end, unit)
   }
 }
@@ -149,7 +140,6 @@ proof fn packed_crowd_has_room(
   }
 
   gaps_are_not_overfull(spans, walls, pieces, from, end, unit)
-  prove units_by(end, spans, unit) == units_in(counted, unit)
 }
 
 proof fn overfull_crowd_is_jam(
@@ -174,6 +164,4 @@ proof fn overfull_crowd_is_jam(
   } by {
     packed_crowd_has_room(packing, crowd, walls, counted, pieces, unplaced, from, end, unit)
   }
-
-  unfold is_jam(crowd, pieces, unplaced, from)
 }

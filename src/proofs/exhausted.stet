@@ -107,8 +107,6 @@ proof fn exhausted_choice_is_jammed(choice: Choice, wider: BitSet, pieces: [Piec
     if packing.holds(wider, pieces) { packing.has_early_start(wider, choice.unplaced, choice.slot) }
   } by {
     free = choice.soonest_free else 0
-    prove packing.holds(choice.jam, pieces)
-    unfold is_jam(choice.jam, pieces, choice.unplaced, free)
     prove every piece: Size {
       if piece < pieces.size
           and choice.jam.has(piece)
@@ -120,8 +118,6 @@ proof fn exhausted_choice_is_jammed(choice: Choice, wider: BitSet, pieces: [Piec
       another_starts_earlier(piece, packing, choice, wider, pieces)
     }
   }
-
-  unfold is_jam(wider, pieces, choice.unplaced, choice.slot)
 }
 
 proof fn another_starts_earlier(
@@ -140,12 +136,8 @@ proof fn another_starts_earlier(
   claim packing.has_early_start(wider, choice.unplaced, choice.slot)
 
   if packing.has_early_start(wider, choice.unplaced, choice.slot) { return }
-  prove choice.slot <= packing.start(piece)
-  prove choice.is_ready(piece, pieces)
   if choice.candidates.first_where(one => choice.stands_for(one, piece, pieces))
       is some(candidate) {
-    prove choice.is_stopped(candidate, wider, pieces)
-    prove not choice.is_walled_off(candidate, pieces)
     tried_size_is_not_first(piece, candidate, packing, choice, wider, pieces)
     prove every other: Size {
       if other < pieces.size
@@ -184,27 +176,14 @@ proof fn tried_size_is_not_first(
   )
   claim packing.has_early_start(choice.jam, choice.unplaced, packing.start(piece))
 
-  unfold is_jam_but(
-    candidate,
-    choice.jam,
-    pieces,
-    choice.unplaced,
-    choice.slot + pieces[candidate].size,
-  )
-  if packing.start(candidate) <= packing.start(piece) {
-    prove packing.holds(choice.jam, pieces)
-  } else {
-    swapped = Packing {
-      starts: packing.starts
-        .with_item_at(piece, packing.start(candidate))
-        .with_item_at(candidate, packing.start(piece)),
-    }
+  if packing.start(candidate) <= packing.start(piece) { return }
 
-    prove every at in 0..pieces.size {
-      swapped.start(at)
-        == packing.start(if at == piece { candidate } else if at == candidate { piece } else { at })
-    }
-
-    prove swapped.holds(choice.jam, pieces)
+  // The candidate is as urgent and the same size, so each can have the other's start.
+  swapped = Packing {
+    starts: packing.starts
+      .with_item_at(piece, packing.start(candidate))
+      .with_item_at(candidate, packing.start(piece)),
   }
+
+  prove swapped.holds(choice.jam, pieces)
 }

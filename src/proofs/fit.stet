@@ -88,14 +88,6 @@ pub proof fn wider_jam(
   prove every packing: Packing {
     if packing.holds(wider, pieces) { packing.holds(jam, pieces) }
   }
-
-  unfold is_jam(jam, pieces, unplaced, from)
-  unfold is_jam(wider, pieces, now_unplaced, from)
-  prove every but: Size {
-    if not unplaced.has(but) { is_jam_but(but, wider, pieces, now_unplaced, from) }
-  } by {
-    unfold is_jam_but(but, wider, pieces, now_unplaced, from)
-  }
 }
 
 pub proof fn wider_jam_but(
@@ -108,13 +100,6 @@ pub proof fn wider_jam_but(
 ) {
   require is_jam_but(but, jam, pieces, unplaced, from), is_subset(jam, wider)
   claim is_jam_but(but, wider, pieces, unplaced, from)
-
-  prove every packing: Packing {
-    if packing.holds(wider, pieces) { packing.holds(jam, pieces) }
-  }
-
-  unfold is_jam_but(but, jam, pieces, unplaced, from)
-  unfold is_jam_but(but, wider, pieces, unplaced, from)
 }
 
 // Whether the pieces with these ids fit from slot `from` on, taking each one's start by its id.

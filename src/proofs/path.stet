@@ -93,20 +93,6 @@ proof fn same_pieces_same_path(
   require is_path(path, from, slot, unplaced, pieces),
     every piece: Size { unplaced.has(piece) == same.has(piece) }
   claim is_path(path, from, slot, same, pieces)
-
-  if path.last() is some(last) {
-    unfold last.leads_to(slot, unplaced, pieces)
-    unfold last.leads_to(slot, same, pieces)
-  }
-}
-
-proof fn late_piece_is_jam(piece: Size, jam: BitSet, pieces: [Piece], unplaced: BitSet, slot: Int) {
-  require jam.has(piece),
-    unplaced.has(piece),
-    piece < pieces.size and pieces[piece].starts.last < slot
-  claim is_jam(jam, pieces, unplaced, slot)
-
-  unfold is_jam(jam, pieces, unplaced, slot)
 }
 
 proof fn latest_move_has_failed(
@@ -123,7 +109,6 @@ proof fn latest_move_has_failed(
     is_subset(was.jam, now.jam)
   claim now.has_failed_so_far(pieces)
 
-  unfold was.leads_to(slot, unplaced, pieces)
   wider_jam(jam, unplaced, now.jam, now.unplaced, pieces, slot)
   if was.soonest_free is some(free) and free != slot {
     wider_jam(was.jam, was.unplaced, now.jam, now.unplaced, pieces, free)

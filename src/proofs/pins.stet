@@ -47,20 +47,6 @@ proof fn seating_follows_list<Item: Owned + Equal>(list: [Item], ranked: [Item])
   claim every rank, item in ranked { list.find(item) == seating.slot(rank) }
 }
 
-proof fn true_instruction_meets_rule<Item: Key + Copy + Owned>(
-  each: Instruction<Item>,
-  rule: Rule,
-  list: [Item],
-  ranked: [Item],
-  ranking: Ranking<Item>,
-) {
-  require ranking.is_index_of(ranked), ranking.rule_for(each, rule.source) == rule
-  require is_permutation(list, ranked), ranked.all_distinct(item => item)
-  claim if each.is_true_of(list, ranked) { seating_of(list, ranked).meets(rule) }
-
-  seating_follows_list(list, ranked)
-}
-
 proof fn shut_out_rule_has_no_list<Item: Key + Copy + Owned>(
   loser: Size,
   winners: [Size],
@@ -83,14 +69,5 @@ proof fn shut_out_rule_has_no_list<Item: Key + Copy + Owned>(
     }
   } by {
     seating_follows_list(list, ranked)
-    unfold is_shut_out(loser, winners, rules, ranked.size)
-    prove seating_of(list, ranked).breaks_one(loser, winners, rules)
-    prove every rule in rules {
-      if instructions[rule.source].is_true_of(list, ranked) { seating_of(list, ranked).meets(rule) }
-    } by {
-      true_instruction_meets_rule(instructions[rule.source], rule, list, ranked, ranking)
-    }
   }
-
-  unfold no_list_meets(loser, winners, instructions, ranked)
 }

@@ -65,7 +65,4 @@ pub proof fn still_shut_out(
   require is_shut_out(loser, winners, some_rules, size),
     every rule in some_rules { rules.has(rule) }
   claim is_shut_out(loser, winners, rules, size)
-
-  unfold is_shut_out(loser, winners, some_rules, size)
-  unfold is_shut_out(loser, winners, rules, size)
 }

@@ -49,12 +49,7 @@ proof fn jam_is_clash(
       shared_rank = blocks[id].ranks[packed.start(other) - packed.start(id)]
       prove shared_rank == blocks[other].ranks[0]
     }
-
-    prove packed.fits(ids, pieces, 0)
-    unfold cannot_fit(ids, pieces, 0)
   }
-
-  unfold is_clash(ranks, rules, size)
 }
 
 spec fn cannot_all_hold(rules: [Rule], size: Int) -> Bool {
@@ -73,30 +68,4 @@ proof fn involved_rules_cannot_hold(ranks: [Size], rules: [Rule], kept: [Rule], 
     }
 
   claim cannot_all_hold(kept, size)
-
-  unfold is_clash(ranks, rules, size)
-  unfold cannot_all_hold(kept, size)
-}
-
-proof fn same_rules_cannot_hold(rules: [Rule], kept: [Rule], size: Int) {
-  require cannot_all_hold(rules, size)
-  claim if every rule in rules { kept.has(rule) } { cannot_all_hold(kept, size) }
-
-  unfold cannot_all_hold(rules, size)
-  unfold cannot_all_hold(kept, size)
-}
-
-proof fn loser_is_shut_out(
-  loser: Rule,
-  winners: [Rule],
-  sources: [Size],
-  rules: [Rule],
-  size: Int,
-) {
-  require cannot_all_hold(winners + [loser], size), rules.has(loser)
-  require every rule in winners { rules.has(rule) and sources.has(rule.source) }
-  claim is_shut_out(loser.source, sources, rules, size)
-
-  unfold cannot_all_hold(winners + [loser], size)
-  unfold is_shut_out(loser.source, sources, rules, size)
 }
