@@ -30,7 +30,13 @@ pub fn Ranking.new(items: [Item]) -> Ranking<Item> fails DuplicateItem {
   Ranking { ranks }
 }
 
-pub fn Ranking.rank_of(self, item: Item) -> Size? { @ranks.get(item) }
+pub fn Ranking.rank_of(self, item: Item) -> Size? {
+  claim every items: List<Item> {
+    if @is_index_of(items) { result == items.find(item) }
+  }
+
+  @ranks.get(item)
+}
 
 // Returns a rule for each instruction that names no absent item, in the same order.
 pub fn Ranking.rules_for(self, instructions: [Instruction<Item>]) -> List<Rule> {
