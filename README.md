@@ -103,20 +103,41 @@ seconds. There's no built-in limit, so if strangers write the instructions, call
 
 ## What's proved, and what's tested
 
-**Proved,** for items that are Ints or Texts:
-- `arrange` fails exactly when the ranking has an item twice.
+**Proved,** for items that are Ints or Texts, and calls that return:
+- `arrange` fails exactly when the ranking has an item twice, and then gives two indexes that hold
+  the same item.
 - Every instruction gets one outcome, which is `:absent` exactly when it names an item that isn't in
-  the ranking.
+  the ranking. It then lists just those items.
+- An instruction yields only to stronger ones that were honored, and only if no order of the items
+  meets it along with them. It's `:impossible` only if no order meets it at all.
+- So a pin on a ranked item, for a place in the list, gets that place unless a stronger honored
+  instruction names that item or the one that got the place. Of two such pins for one place, on
+  different items, the lower priority is honored only if a third honored instruction names one of
+  their items, with at least the higher one's priority.
+- Every item in the list has an explanation, with its true places, and no other item has one.
+- An explanation names only an honored instruction. That's on the item itself for `:instructed`, is
+  on an item below it for `:carried`, and puts another directly after it for `:found_room`.
+- An item that's `:unmoved` is where it was ranked. One that's `:pushed_down` or `:moved_up` went
+  that way, and is told of exactly the items that passed it, or that it passed.
 
-**Checked on every call.** The list is checked before it's returned, and one that passes is proved
-to keep these promises. One that didn't pass would be a panic.
+**Checked on every call.** The code that fills the list isn't proved. Its list is checked before
+it's returned, and one that passes is proved to keep these promises, which the lines above on pins
+and explanations rely on. One that didn't pass would be a panic.
 - The result holds exactly the input items.
 - Items that no honored instruction names keep their relative order.
 - Every instruction reported as honored is true of the final list.
 
 **Only tested:**
-- That the higher priority wins, that an instruction yields only when it must and to the right
-  ones, that it then changes nothing, and which list is chosen. All of these are compared with a
-  model that looks through every order of up to seven items.
-- That explanations are true of the list.
+- That an instruction yields to no more than it has to, strongest first, and to none if it's
+  impossible; that one which isn't honored changes nothing; and which list is chosen. These are
+  compared with a model that looks through every order of up to seven items. On up to 26, they're
+  tested by arranging again with instructions added or taken away.
+- Which kind of reason an item is given, which instruction it names, and that a `:carried` one is on
+  the item's own group. These are compared with a model of the rules under Explanations. Those rules
+  look only at the final list, so they don't always tell whether the item would move without the
+  instruction (see NOTES.md).
+- The order of the items that an outcome or an explanation lists, and all the wording.
 - That a call finishes, and doesn't panic.
+
+The claims are in pins.stet and proved.stet, and the lemmas behind them are in src/proofs/. The
+proofs assume the claims of Stet's own libraries.
