@@ -18,6 +18,9 @@ pub type Ranking<Item: Key + Copy + Owned> { ranks: Map<Item, Size> }
 pub fn Ranking.new(items: [Item]) -> Ranking<Item> fails DuplicateItem {
   claim fails == not items.all_distinct(item => item)
   claim if succeeds { result.is_index_of(items) }
+  claim if fails twice {
+    twice.first < twice.second < items.size and items[twice.first] == items[twice.second]
+  }
 
   var ranks = Map<Item, Size>()
   for rank, item in items {
