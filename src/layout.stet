@@ -87,14 +87,22 @@ fn Waiting.remove_first_to_start(edit self, slot: Int, is_wanted: fn(Size) -> Bo
   none
 }
 
-// A binary search. It begins with the slot where the first window closes, since that's usually the
-// answer.
+// A binary search. It begins with the last slot that counting allows, since that's usually the
+// answer, and always is for lone items.
 fn Waiting.postpone_last_chance(edit self) {
   pieces = @ready + @upcoming
-  var limit = pieces.min_by(piece => piece.starts.last)?.starts.last else @list_size
+  var limit = last_chance_by_counting(pieces, @list_size)
   var guess = limit
   while @last_chance < limit {
     if packing.find_jam(pieces, guess) is none { @last_chance = guess } else { limit = guess - 1 }
     guess = limit - (limit - @last_chance) / 2
   }
+}
+
+// Stacks the pieces up from the bottom, each as low as it may go, and returns the top of the stack.
+fn last_chance_by_counting(take pieces: List<Piece>, list_size: Size) -> Int {
+  pieces.sort_by_int(piece => piece.starts.last + piece.size)
+  var top: Int = list_size
+  for piece in reverse pieces { top = min(top - piece.size, piece.starts.last) }
+  top
 }

@@ -266,10 +266,16 @@ fn Search.make(edit self, edit choice: Choice, move: Move) -> Int {
 
 // Whether every try so far has kept a jammed piece waiting after it arrived.
 fn Search.is_worth_ending_sooner(self, choice: Choice) -> Bool {
+  proved require @is_at(choice.slot)
   claim result or choice.has_kept_none_waiting(@pieces)
 
   soonest_free = choice.soonest_free else return true
-  first_in(choice.jam, 0, piece => choice.slot < @arrival_of(piece) < soonest_free) is not none
+  for piece in @arrivals[@arrived..] {
+    if @arrival_of(piece) >= soonest_free { break }
+    if choice.jam.has(piece) { return true }
+  }
+
+  false
 }
 
 // Whether a jammed piece is ready, and is this candidate's size.
