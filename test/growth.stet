@@ -9,20 +9,24 @@ const category_size = 500
 const max_yardsticks = 40
 
 // What an editor does to each item of a category.
-type Edit = ask(List<Action<Int>>) | pin_every(Size) | group_by(Size)
+type Edit = ask(Action<Int>) | pin_every(Size) | group_by(Size) | pair_two | all(List<Edit>)
 
-data TooSlow { edits: List<Text> }
+data TooSlow { first: Edit, second: Edit }
+
+fn Edit.actions_for(self, at: Size, items: [Int]) -> List<Action<Int>> {
+  match self {
+    :ask(action) => [action]
+    :pin_every(step) => [:pin(1 + at * step)]
+    :group_by(size) => if at % size == 0 { [] } else { [:after(items[at - 1])] }
+    :pair_two => if at == 1 { [:after(items[0])] } else { [] }
+    :all(edits) => edits.flat_map(one => one.actions_for(at, items))
+  }
+}
 
 fn Edit.instructions_for(self, items: [Int]) -> List<Instruction<Int>> {
   var instructions = List<Instruction<Int>>()
   for at, item in items {
-    actions: List<Action<Int>> = match self {
-      :ask(asked) => asked
-      :pin_every(step) => [:pin(1 + at * step)]
-      :group_by(size) => if at % size == 0 { [] } else { [:after(items[at - 1])] }
-    }
-
-    for action in actions { instructions.push(Instruction { item, action }) }
+    for action in @actions_for(at, items) { instructions.push(Instruction { item, action }) }
   }
 
   instructions
@@ -30,13 +34,34 @@ fn Edit.instructions_for(self, items: [Int]) -> List<Instruction<Int>> {
 
 // Few of these collide, so the time goes into filling the list.
 const roomy_edits: List<Edit> = [
-  :ask([:lift(20)]),
-  :ask([:lower(20)]),
-  :ask([:keep_in_top(3 * category_size)]),
-  :ask([:keep_out_of_top(10)]),
-  :ask([:keep_out_of_top(item_count - 2 * category_size)]),
+  :ask(:lift(20)),
+  :ask(:lower(20)),
+  :ask(:keep_in_top(3 * category_size)),
+  :ask(:keep_out_of_top(10)),
+  :ask(:keep_out_of_top(item_count - 2 * category_size)),
   :group_by(2),
   :group_by(5),
+]
+
+const to_top: Edit = :ask(:keep_in_top(category_size))
+const to_bottom: Edit = :ask(:keep_out_of_top(item_count - category_size))
+const to_middle: Edit = :all([:ask(:keep_out_of_top(10)), :ask(:keep_in_top(category_size + 10))])
+
+// The first of each pair fills the places that the second wants, so the time goes into naming the
+// winners. Some add instructions that play no part in the collision.
+const crowded_pairs: List<(Edit, Edit)> = [
+  (to_top, to_top),
+  (to_middle, to_middle),
+  (to_bottom, to_bottom),
+  (:pin_every(1), to_top),
+  (to_top, :pin_every(1)),
+  (:all([to_top, to_top]), to_top),
+  (:all([to_top, :ask(:lift(5))]), to_top),
+  (:all([to_bottom, :ask(:lower(5))]), to_bottom),
+  (:all([:pin_every(1), to_top]), to_top),
+  (:all([:pin_every(1), :pair_two]), to_top),
+  (:all([to_top, :pair_two]), to_top),
+  (:all([to_middle, :pair_two]), to_middle),
 ]
 
 fn pairs_of_edits() -> List<(Edit, Edit)> {
@@ -45,7 +70,7 @@ fn pairs_of_edits() -> List<(Edit, Edit)> {
     for second in roomy_edits[at..] { pairs.push((first, second)) }
   }
 
-  pairs
+  pairs + crowded_pairs
 }
 
 // The time to index a category sixteen times for each of its items.
@@ -60,7 +85,7 @@ fn measure_yardstick(category: [Int]) -> Duration {
 
 fn main() {
   ranked = List.filled_by(item_count, rank => Int(rank))
-  var shuffled = copy ranked, rng = random.new(1), too_slow = List<Text>()
+  var shuffled = copy ranked, rng = random.new(1)
   for (first, second) in pairs_of_edits() {
     rng.shuffle(edit shuffled)
     instructions = first.instructions_for(shuffled.first_items(category_size))
@@ -71,8 +96,6 @@ fn main() {
     _ = pins.arrange(ranked, instructions)
     took = Clock.monotonic() - start
     Console.print("{took.ms()} of {limit.ms()} ms: {first} and {second}")
-    if took > limit { too_slow.push("{first} and {second}") }
+    if took > limit { fail TooSlow { first, second } }
   }
-
-  if not too_slow.is_empty() { fail TooSlow { edits: too_slow } }
 }
