@@ -18,23 +18,32 @@ import ./rule { Window }
 // The id is the caller's own name for the piece.
 pub data Piece { id: Size, size: Size, starts: Window } where size >= 1
 
-// Returns the ids of some pieces that can't all fit from slot `from` on, or none if every piece
-// fits. Slots may be left empty.
-pub fn find_jam(pieces: [Piece], from: Int) -> List<Size>? {
-  claim if result is some(ids) {
+// Where the piece with this id starts.
+pub data Spot { id: Size, start: Int }
+
+// A spot for every piece, from the top down, or else the ids of some pieces that can't all fit.
+pub type Packed = fits(List<Spot>) | jammed(List<Size>)
+
+// Packs the pieces from slot `from` on. Slots may be left empty.
+pub fn pack(pieces: [Piece], from: Int) -> Packed {
+  claim if result is :jammed(ids) {
     (every id in ids {
       any piece in pieces { piece.id == id }
     }) and if pieces.all_distinct(piece => piece.id) { cannot_fit(ids, pieces, from) } else { true }
   }
 
-  var search = Search(pieces)
-  jam = try search.run(from)
+  var search = Search(pieces), path = List<Choice>()
+  jam = search.run(from, edit path) else return :fits(search.spots_along(path))
   ids = jam.list().map(index => search.pieces[index].id)
   proof if pieces.all_distinct(piece => piece.id) {
     jam_cannot_fit(jam, search.pieces, search.unplaced, ids, pieces, from)
   }
 
-  ids
+  :jammed(ids)
+}
+
+pub fn find_jam(pieces: [Piece], from: Int) -> List<Size>? {
+  if pack(pieces, from) is :jammed(ids) { ids } else { none }
 }
 
 // Here a piece is known by its index in `pieces`. It has arrived once the search has reached its
@@ -92,12 +101,13 @@ fn Search.new(unsorted: [Piece]) -> Search {
 type Step = forward(Int) | back(BitSet)
 
 // The path is a list, since it can be deeper than the call stack.
-fn Search.run(edit self, from: Int) -> BitSet? {
+fn Search.run(edit self, from: Int, edit path: List<Choice>) -> BitSet? {
+  proved require path.is_empty()
   proved require @is_up_to_date() and placed_have_arrived(@unplaced, from, @pieces)
   claim @pieces == old @pieces
   claim if result is some(jam) { is_jam(jam, @pieces, @unplaced, from) }
 
-  var path = List<Choice>(), step = Step.forward(from)
+  var step = Step.forward(from)
   spec var reached = from
   while not @unplaced.is_empty() {
     invariant is_path(path, from, reached, @unplaced, @pieces)
@@ -132,6 +142,13 @@ fn Search.run(edit self, from: Int) -> BitSet? {
   }
 
   none
+}
+
+fn Search.spots_along(self, path: [Choice]) -> List<Spot> {
+  path.filter_map(choice => {
+    some(:place(piece)) = choice.tried.last() else return none
+    Spot { id: @pieces[piece].id, start: choice.slot }
+  })
 }
 
 // Brings `ready` up to date, going either way.

@@ -21,6 +21,11 @@ test "a jam has the walls that are in the way, and no bystanders" {
   expect find_jam(pieces, 0)?.sorted() == [0, 1, 2]
 }
 
+test "pieces that fit are given their spots, from the top down" {
+  expect pack(pieces_of([(3, 0, 9), (1, 1, 2)]), 0)
+    == :fits([Spot { id: 1, start: 1 }, Spot { id: 0, start: 2 }])
+}
+
 // Tries every start for every piece. A bit of `taken` is a slot that isn't free.
 fn fits_somehow(pieces: [Piece], taken: u64) -> Bool {
   piece = pieces.first() else return true

@@ -20,6 +20,11 @@ pub fn Window.intersection(self, other: Window) -> Window {
   Window { first: max(@first, other.first), last: min(@last, other.last) }
 }
 
+// The narrowest window that holds both.
+pub fn Window.span(self, other: Window) -> Window {
+  Window { first: min(@first, other.first), last: max(@last, other.last) }
+}
+
 // An item has to be in one of some slots, or directly after the item of some rank.
 pub type Demand = inside(Window) | after(Size)
 

@@ -2,6 +2,7 @@
 
 part proofs/settle
 
+import ./blame { Placement }
 import ./block { Block, Clash, block_is_seated_whole, share_no_item }
 import ./packing { Piece }
 import ./proofs/fit { Packing, cannot_fit }
@@ -26,7 +27,7 @@ pub fn settle(rules: [Rule], size: Size) -> Losses {
     invariant every later in at..rules.size { not losses.has(rules[later].source) }
     invariant every loser, winners in losses { is_shut_out(loser, winners, rules, size) }
 
-    if find_clash(rule, honored, size) is some(clash) {
+    if try_together(rule, honored, size) is :clashes(clash) {
       suspects = involved_in(clash, honored)
       spec involved = suspects + [rule]
       proof involved_rules_cannot_hold(clash.ranks, honored + [rule], involved, size)
@@ -49,50 +50,55 @@ fn winners_over(loser: Rule, take suspects: List<Rule>, size: Size) -> List<Size
     any rule in old suspects { rule.source == source }
   }
 
-  var winners = List<Rule>()
+  var winners = List<Rule>(), needed = Set<Size>()
   while suspects.pop() is some(weakest) {
     decreases suspects.size
     invariant every rule in suspects { (old suspects).has(rule) }
     invariant every rule in winners { (old suspects).has(rule) }
     invariant cannot_all_hold(suspects + winners + [loser], size)
 
+    if needed.has(weakest.source) {
+      winners.push(weakest)
+      continue
+    }
+
     others = suspects[..] + winners[..]
-    if winners.last() is some(winner) and are_twins(weakest, winner, others + [loser]) {
-      winners.push(weakest)
-    } else if find_clash(loser, others, size) is some(clash) {
-      suspects = involved_in(clash, suspects)
-      proof involved_rules_cannot_hold(
-        clash.ranks,
-        others + [loser],
-        suspects + winners + [loser],
-        size,
-      )
-    } else {
-      winners.push(weakest)
+    match try_together(loser, others, size) {
+      :clashes(clash) => {
+        suspects = involved_in(clash, suspects)
+        proof involved_rules_cannot_hold(
+          clash.ranks,
+          others + [loser],
+          suspects + winners + [loser],
+          size,
+        )
+      }
+      :fits(placement) => {
+        winners.push(weakest)
+        needed.extend(blame.also_needed(weakest, others + [loser], placement))
+      }
     }
   }
 
   winners.reversed().map(rule => rule.source)
 }
 
-// Whether two rules ask the same of items that no other rule names. If a clash needs one of them,
-// it needs the other, which saves a search for each of many items that share a window.
-fn are_twins(a: Rule, b: Rule, rules: [Rule]) -> Bool {
-  a.demand == b.demand and [a, b].all(twin => {
-    rules.all(rule => rule.source == twin.source or not rule.names(twin.rank))
-  })
-}
+type Trial = fits(Placement) | clashes(Clash)
 
-fn find_clash(newcomer: Rule, others: [Rule], size: Size) -> Clash? {
+fn try_together(newcomer: Rule, others: [Rule], size: Size) -> Trial {
   proved require name_only_ranks_below(size, others + [newcomer])
-  claim if result is some(clash) { is_clash(clash.ranks, others + [newcomer], size) }
+  claim if result is :clashes(clash) { is_clash(clash.ranks, others + [newcomer], size) }
 
-  blocks = block.join(others + [newcomer], size) catch clash { return clash }
+  blocks = block.join(others + [newcomer], size) catch clash { return :clashes(clash) }
   pieces = block.pieces_of(blocks)
-  jam = try packing.find_jam(pieces, 0)
-  ranks = jam.flat_map(id => blocks[id].ranks)
-  proof jam_is_clash(jam, pieces, blocks, ranks, others + [newcomer], size)
-  Clash { ranks }
+  match packing.pack(pieces, 0) {
+    :fits(spots) => :fits(Placement { blocks, spots })
+    :jammed(jam) => {
+      ranks = jam.flat_map(id => blocks[id].ranks)
+      proof jam_is_clash(jam, pieces, blocks, ranks, others + [newcomer], size)
+      :clashes(Clash { ranks })
+    }
+  }
 }
 
 fn involved_in(clash: Clash, rules: [Rule]) -> List<Rule> {

@@ -36,10 +36,3 @@ test "a rule that no list could meet yields to none" {
 test "a rule yields to every item that shares a full window, but to none of them twice" {
   expect losers([5, 5, 6, 7, 7, 8].map(rank => (Size(rank), inside(0, 2)))) == [(5, [0, 2, 3])]
 }
-
-// No outcome shows this shortcut, only the time that blaming many items takes.
-test "rules are twins if they share a window, and no other rule names their items" {
-  twins = [0, 1].map(at => Rule { source: at, rank: at, demand: inside(0, 2) })
-  expect are_twins(twins[0], twins[1], twins + [Rule { source: 2, rank: 5, demand: :after(4) }])
-  expect not are_twins(twins[0], twins[1], twins + [Rule { source: 2, rank: 5, demand: :after(1) }])
-}

@@ -1,0 +1,78 @@
+// Shortcuts for finding which rules a clash needs. Without them, each suspect of each loser costs a
+// search. They cover only lone items, which no rule ties to another.
+
+import ./block { Block }
+import ./packing { Spot }
+import ./rule { Rule, Window, named_ranks }
+
+// A way to meet some rules. A spot's id is the index of its block.
+pub data Placement { blocks: List<Block>, spots: List<Spot> }
+
+// Returns the sources of more rules that a clash needs, given a placement that meets all of its
+// rules but `winner`.
+//
+// The winner's item has strayed from its window. It could have any lone item's slot in there, and
+// that item could have another's, and so on until the last takes the stray's slot. If that breaks
+// just one rule, the clash needs that rule too.
+pub fn also_needed(winner: Rule, others: [Rule], placement: Placement) -> List<Size> {
+  limits = limits_on_lone_items(others + [winner])
+  stray = limits.get(winner.rank) else return []
+  stray_slot = placement.slot_for(winner.rank)
+
+  var needed = List<Size>(), reach = window_of(stray)
+  spots = placement.spots
+  var top = spots.partition_point(spot => spot.start < reach.first), bottom = top
+  loop {
+    // The spots from `top` up to `bottom` have been visited.
+    spot = if bottom < spots.size and reach.has(spots[bottom].start) {
+      bottom += 1
+      spots[bottom - 1]
+    } else if top > 0 and reach.has(spots[top - 1].start) {
+      top -= 1
+      spots[top]
+    } else {
+      return needed
+    }
+
+    own = limits.get(placement.blocks[spot.id].head()) else continue
+    if own.filter(limit => not limit.window.has(stray_slot)) is [broken] {
+      needed.push(broken.source)
+    }
+
+    reach = reach.span(window_of(own))
+  }
+}
+
+// A lone item that isn't placed can have any free slot.
+fn Placement.slot_for(self, rank: Size) -> Int {
+  if @spots.first_where(spot => @blocks[spot.id].head() == rank) is some(own) { return own.start }
+
+  var free = 0
+  for spot in @spots {
+    if spot.start == free { free += @blocks[spot.id].size() }
+  }
+
+  free
+}
+
+// A rule that keeps its item inside a window.
+type Limit { source: Size, window: Window }
+
+// Returns the limits by rank, each list in the order of the rules.
+fn limits_on_lone_items(rules: [Rule]) -> Map<Size, List<Limit>> {
+  tied = named_ranks(rules.filter(rule => rule.demand is :after(_)))
+  var limits = Map<Size, List<Limit>>()
+  for rule in rules {
+    if rule.demand is :inside(window) and not tied.has(rule.rank) {
+      limits.get_or_insert(rule.rank, []).push(Limit { source: rule.source, window })
+    }
+  }
+
+  limits
+}
+
+fn window_of(limits: [Limit]) -> Window {
+  var window = limits[0].window
+  for limit in limits { window = window.intersection(limit.window) }
+  window
+}

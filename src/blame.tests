@@ -1,0 +1,39 @@
+// No outcome shows these shortcuts, only the time that blaming many items takes.
+
+import ./rule { Demand }
+
+fn inside(first: Int, last: Int) -> Demand { :inside(Window { first, last }) }
+
+// Each row is a rank and a demand on it, for a list of ten.
+fn rules_of(rows: [(Size, Demand)]) -> List<Rule> {
+  List.filled_by(rows.size, source => Rule { source, rank: rows[source].0, demand: rows[source].1 })
+}
+
+fn needed_with_first(rows: [(Size, Demand)]) -> List<Size> {
+  rules = rules_of(rows)
+  blocks = block.join(rules[1..], 10)
+  :fits(spots) = packing.pack(block.pieces_of(blocks), 0) else panic("the first rule is needed")
+  also_needed(rules[0], rules[1..], Placement { blocks, spots }).sorted()
+}
+
+test "one pin that's needed shows that the others in a full window are" {
+  expect needed_with_first([
+    (5, inside(1, 1)),
+    (6, inside(0, 0)),
+    (7, inside(2, 2)),
+    (8, inside(0, 2)),
+  ]) == [1, 2, 3]
+}
+
+test "a rule isn't shown to be needed if another does its job" {
+  expect needed_with_first([5, 6, 6, 7].map(rank => (Size(rank), inside(0, 1)))) == [3]
+}
+
+test "an item that has a follower doesn't take the stray's slot" {
+  expect needed_with_first([
+    (5, inside(0, 2)),
+    (6, inside(0, 1)),
+    (7, :after(6)),
+    (8, inside(0, 2)),
+  ]) == [3]
+}
