@@ -3,7 +3,53 @@
 
 import ./block { Block }
 import ./packing { Spot }
+import ./proofs/seating { name_only_ranks_below }
 import ./rule { Rule, Window, named_ranks }
+
+// If the clash has more items than the stretch of slots that they're kept in, it only needs the
+// rules that keep them there. This drops the other suspects, weakest first.
+pub fn without_idle(loser: Rule, suspects: [Rule], size: Size) -> List<Rule> {
+  proved require name_only_ranks_below(size, suspects + [loser])
+  claim every rule in result { suspects.has(rule) }
+
+  rules = suspects + [loser]
+  blocks = block.join(rules, size) catch _ { return suspects }
+  stretch = overfull_stretch(blocks) else return suspects
+  var idle = Set<Size>()
+  for _, limits in limits_on_lone_items(rules) {
+    idle.extend(idle_limits(limits, stretch, loser.source, size))
+  }
+
+  suspects.filter(rule => not idle.has(rule.source))
+}
+
+fn overfull_stretch(blocks: [Block]) -> Window? {
+  var stretch = blocks[0].starts
+  for one in blocks {
+    stretch = stretch.span(one.starts).span(one.starts.shifted(one.size() - 1))
+  }
+
+  if blocks.sum(one => one.size()) > stretch.last + 1 - stretch.first { stretch } else { none }
+}
+
+// Returns the sources of limits that one item would stay in the stretch without.
+fn idle_limits(limits: [Limit], stretch: Window, loser: Size, size: Size) -> List<Size> {
+  // An end of the list holds an item in, just as a limit does.
+  windows = limits.map(limit => limit.window) + [Window { first: 0, last: size - 1 }]
+  var holding_top: Int = windows.count(window => window.first >= stretch.first)
+  var holding_bottom: Int = windows.count(window => window.last <= stretch.last)
+  var idle = List<Size>()
+  for limit in reverse limits {
+    left_at_top = holding_top - Int(limit.window.first >= stretch.first)
+    left_at_bottom = holding_bottom - Int(limit.window.last <= stretch.last)
+    if limit.source == loser or left_at_top == 0 or left_at_bottom == 0 { continue }
+    holding_top = left_at_top
+    holding_bottom = left_at_bottom
+    idle.push(limit.source)
+  }
+
+  idle
+}
 
 // A way to meet some rules. A spot's id is the index of its block.
 pub data Placement { blocks: List<Block>, spots: List<Spot> }

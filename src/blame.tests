@@ -9,6 +9,20 @@ fn rules_of(rows: [(Size, Demand)]) -> List<Rule> {
   List.filled_by(rows.size, source => Rule { source, rank: rows[source].0, demand: rows[source].1 })
 }
 
+fn suspects_for_last(rows: [(Size, Demand)]) -> List<Size> {
+  rules = rules_of(rows)
+  without_idle(rules[rules.size - 1], rules[..rules.size - 1], 10).map(rule => rule.source)
+}
+
+test "of two rules that each keep an item in a full stretch, the weaker is idle" {
+  expect suspects_for_last([5, 5, 6, 6, 7].map(rank => (Size(rank), inside(0, 1)))) == [0, 2]
+}
+
+test "it can take a rule for each end of the stretch" {
+  rows: List<(Size, Demand)> = [(5, inside(3, 9)), (5, inside(0, 8)), (5, inside(0, 3))]
+  expect suspects_for_last(rows + [(6, inside(3, 3))]) == [0, 2]
+}
+
 fn needed_with_first(rows: [(Size, Demand)]) -> List<Size> {
   rules = rules_of(rows)
   blocks = block.join(rules[1..], 10)

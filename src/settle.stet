@@ -28,9 +28,8 @@ pub fn settle(rules: [Rule], size: Size) -> Losses {
     invariant every loser, winners in losses { is_shut_out(loser, winners, rules, size) }
 
     if try_together(rule, honored, size) is :clashes(clash) {
-      suspects = involved_in(clash, honored)
+      suspects = suspects_in(clash, rule, honored, size)
       spec involved = suspects + [rule]
-      proof involved_rules_cannot_hold(clash.ranks, honored + [rule], involved, size)
       losses[rule.source] = winners_over(rule, suspects, size)
       proof still_shut_out(rule.source, losses[rule.source], involved, rules, size)
     } else {
@@ -39,6 +38,26 @@ pub fn settle(rules: [Rule], size: Size) -> Losses {
   }
 
   losses
+}
+
+// Returns some honored rules that are enough to shut the loser out.
+fn suspects_in(clash: Clash, loser: Rule, honored: [Rule], size: Size) -> List<Rule> {
+  proved require name_only_ranks_below(size, honored + [loser])
+  proved require is_clash(clash.ranks, honored + [loser], size)
+  claim every rule in result { honored.has(rule) }
+  claim cannot_all_hold(result + [loser], size)
+
+  involved = involved_in(clash, honored)
+  proof involved_rules_cannot_hold(clash.ranks, honored + [loser], involved + [loser], size)
+
+  // The shortcut isn't proved, so a search has to bear it out.
+  fewer = blame.without_idle(loser, involved, size)
+  if fewer.size < involved.size and try_together(loser, fewer, size) is :clashes(same) {
+    proof involved_rules_cannot_hold(same.ranks, fewer + [loser], fewer + [loser], size)
+    return fewer
+  }
+
+  involved
 }
 
 // Drops each suspect that the loser would lose without, weakest first.
