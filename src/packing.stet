@@ -300,23 +300,9 @@ fn Search.stands_for_jammed(self, choice: Choice, candidate: Size) -> Bool {
   proved require @faces(choice)
   claim if choice.stands_for_jammed(candidate, @pieces) { result }
 
-  first_in(choice.jam, candidate, piece => @ready.has(piece)) is some(jammed)
-    and @pieces[jammed].size == @pieces[candidate].size
-}
-
-// Proofs don't know that a BitSet's iterator misses nothing, so this steps through the set itself.
-inline fn first_in(set: BitSet, from: Size, is_wanted: fn(Size) -> Bool) -> Size? {
-  var next: Int = from
-  while set.first_from(next) is some(piece) {
-    invariant from <= next and every passed: Size {
-      if from <= passed < next and set.has(passed) { not is_wanted(passed) }
-    }
-
-    if is_wanted(piece) { return piece }
-    next = piece + 1
-  }
-
-  none
+  var jammed = copy choice.jam
+  jammed.retain_all(@ready)
+  jammed.first_from(candidate) is some(piece) and @pieces[piece].size == @pieces[candidate].size
 }
 
 fn Search.wall_in_way(self, choice: Choice, candidate: Size) -> Size? {
