@@ -31,8 +31,11 @@ fn honored_by(
 }
 
 test "an instruction could hold without any one of those that it yields to" {
+  // Without groups, most winners are found by the shortcuts in blame.stet.
+  has_groups = each(true, false)
   for seed in 0..1000 {
-    (ranked, instructions) = drawn(seed)
+    (ranked, asked) = drawn(seed)
+    instructions = asked.filter(one => has_groups or one.action is not :after(_))
     for loser, outcome in pins.arrange(ranked, instructions).outcomes {
       :yielded(winners) = outcome else continue
       expect winners == winners.sorted_by(at => (-instructions[at].priority, at))
