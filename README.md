@@ -94,12 +94,23 @@ An honored instruction counts as putting an item, or its group, where it is if a
 | 1,000,000 | 1,000 | 0.3 s, in 85 MB |
 | 100,000 | 10,000 | 36 s |
 
+Unless groups compete for places, the time grows with about the square of the number of
+instructions. Keeping 3,000 items out of the top ten takes a second, and asking for 2,000 in the top
+thousand takes half of one.
+
 Fitting groups between pins is bin packing, and the package searches for the exact answer, so its
-worst case is exponential. That takes dozens of kept-together groups competing for the same places.
-Some seventy groups that each had a range within the top hundred, among twenty pins, took under a
-second on average and ten at worst. Three hundred in the top thousand were stopped after twenty
-seconds. There's no built-in limit, so if strangers write the instructions, call `arrange` inside
-`tasks.isolated` with a CPU limit.
+worst case is exponential. That takes a few dozen kept-together groups competing for the same
+places, and the list needn't be long:
+
+| Groups | Usual time | Worst seen |
+|-|-|-|
+| 24 that fill most of a list of 200, with every twentieth place pinned | 2 ms | 8 s |
+| About 40 that fill a list of 300, pinned in the same way | 50 ms | stopped after a minute |
+| About 70, each with a range within the top hundred, among twenty pins | under 1 s | 10 s |
+| 300 in the top thousand | | stopped after 20 s |
+
+There's no built-in limit, so if editors make that many groups, or strangers write the instructions,
+call `arrange` inside `tasks.isolated` with a CPU limit.
 
 ## What's proved, and what's tested
 
@@ -137,7 +148,7 @@ and explanations rely on. One that didn't pass would be a panic.
   look only at the final list, so they don't always tell whether the item would move without the
   instruction (see NOTES.md).
 - The order of the items that an outcome or an explanation lists, and all the wording.
-- That a call finishes, and doesn't panic.
+- That a call finishes, and doesn't panic. test/growth.stet limits the time of bulk edits.
 
 The claims are in pins.stet and proved.stet, and the lemmas behind them are in src/proofs/. The
 proofs assume the claims of Stet's own libraries.
