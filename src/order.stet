@@ -72,6 +72,7 @@ fn are_unnamed_in_order(ranks: [Size], rules: [Rule]) -> Bool {
   named = named_ranks(rules)
   var previous = -1
   for slot, rank in ranks {
+    // `previous` is the worst rank among the unnamed items so far.
     invariant every above in 0..slot { named.has(ranks[above]) or ranks[above] <= previous }
 
     if named.has(rank) { continue }

@@ -48,7 +48,6 @@ fn suspects_in(clash: Clash, loser: Rule, honored: [Rule], size: Size) -> List<R
   claim cannot_all_hold(result + [loser], size)
 
   involved = involved_in(clash, honored)
-  proof involved_rules_cannot_hold(clash.ranks, honored + [loser], involved + [loser], size)
 
   // The shortcut isn't proved, so a search has to bear it out.
   fewer = blame.without_idle(loser, involved, size)

@@ -118,9 +118,5 @@ proof fn latest_move_has_failed(
     if move is :place(piece) {
       is_jam_but(piece, now.jam, pieces, now.unplaced, now.slot + pieces[piece].size)
     }
-  } by {
-    if move is :place(tried) {
-      wider_jam_but(tried, was.jam, now.jam, pieces, now.unplaced, now.slot + pieces[tried].size)
-    }
   }
 }
