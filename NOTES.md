@@ -1,48 +1,43 @@
 # Notes
 
 ## Open questions about the spec
-- **Is "lift it five places" exact?** It's taken as "at least five", counted from the item's place in
-  the ranking that was passed in. So a lift whose place is pinned lands just above it, and both are
-  honored. An item with fewer than five places above it has to reach the top.
-- **Does an instruction that yields still count for something?** It's taken to have no effect at
-  all. A pin that loses third place doesn't get fourth, and a lift to a top place that's pinned
-  doesn't get second. So a lifted item can end up lower: lift b, c and g of a to g by five each, and
-  c yields the top to b, and is then passed by g. The alternative is to lift it as far as it can go.
-- **Which of two equal priorities wins?** The one that's earlier in the caller's list.
-- **What about an instruction that no list could meet,** such as keeping an item out of the top ten
-  of eight? None of the spec's three outcomes is true of it, so it gets a fourth, `impossible`.
-- **May the ranking hold an item twice?** It's refused, since an instruction couldn't say which one
-  it means.
-- **When has an instruction "put an item there"?** That's judged from the final list, by the three
-  tests in README.md. Arranging the list again without the instruction would make each explanation
-  as slow as `arrange`. The two can disagree where three or more items or groups hold each other in
-  place, so now and then an item is told that no instruction placed it, though it would move without
-  one, or is told of one that it would stay put without. For example:
-  - Of a, b and c, keep a and b out of first place, and lift c by one. The list is c, a, b, and b is
-    told only that c passed it, though it would be first without its own instruction.
-  - Of a to d, keep a out of first place, pin d third, and put c after b. The list is b, c, d, a,
-    and a is told of its instruction, though it would be last without it too.
-- **Should a call give up when groups are too hard to fit?** It's taken that it never does, so a few
-  dozen groups between pins can take over a minute (see Speed in README.md). The alternative is a
-  limit on the search, with a failure or a fifth outcome for an instruction that wasn't decided.
+None.
 
 ## Rules that must always hold
 1. I get back exactly the items that I passed in: none lost, none added, none repeated.
-2. Items that no instruction touches stay in the order that they were ranked in.
+2. Items that no instruction touches stay in the order that they were ranked in. An instruction
+   touches the items that it names if it's honored or near.
 3. If I'm told that an instruction was honored, it's true of the list that I got.
-4. An instruction yields only when it can't hold together with stronger ones that were honored. So
-   of two pins for one place, the higher priority wins.
-5. Every instruction gets one outcome, and it's called absent exactly when it names an item that
+4. If I'm told that an instruction missed by some number, its item is exactly that far off, that's
+   within its leeway, and no list that keeps the stronger honored and near instructions, each within
+   its miss, gets it nearer.
+5. An instruction yields only when it can't come within its leeway together with stronger ones that
+   are honored or near. So of two pins for one place, the higher priority wins.
+6. A weaker instruction never changes whether a stronger one is honored or near, or its miss.
+7. Every instruction gets one outcome, and it's called absent exactly when it names an item that
    isn't in the ranking.
-6. An instruction that isn't honored changes nothing.
-7. What I'm told about an item's place is true of the list that I got.
+8. An instruction that's neither honored nor near changes nothing.
+9. What I'm told about an item's place is true of the list that I got. If it names a near
+   instruction, it gives me the miss.
+10. If I give no leeway, every instruction is all or nothing.
 
 ## Other rules
 - An instruction that the ranking already meets is honored, and binds weaker ones like any other.
 - If the stronger of two pins for a place itself yields to something else, the weaker can have it.
 - An instruction that names an absent item is `absent`, even if it would also be impossible.
-- A place below 1 or a negative count is the caller's mistake, which the types `Place` and `Count`
-  refuse. There's no upper limit.
+- A place below 1, or a negative count or leeway, is the caller's mistake, which the types `Place`
+  and `Count` refuse. There's no upper limit.
+- A near pin holds its item within its miss, and not on one side. So a weaker instruction can move
+  the item from below the pin's place to as far above it.
+- In an explanation, the places within a near instruction's miss are just those that the list has.
+  So a pin at 10 that leaves its item last of eight allows one place, and gets the credit.
 - If several instructions put an item where it is, its explanation names the one that leaves it the
   fewest places. A tie goes to one on the item itself, and then to the earlier one.
 - An item that follows another is told so, unless the instruction that placed its group is its own.
+- Explanations are judged from the final list, by the three tests in README.md. Where three or more
+  items or groups hold each other in place, an item may be told that no instruction placed it,
+  though it would move without one, or be told of one that it would stay put without. For example:
+  - Of a, b and c, keep a and b out of first place, and lift c by one. The list is c, a, b, and b is
+    told only that c passed it, though it would be first without its own instruction.
+  - Of a to d, keep a out of first place, pin d third, and put c after b. The list is b, c, d, a,
+    and a is told of its instruction, though it would be last without it too.
