@@ -14,7 +14,7 @@ import ./src/order { Order }
 import ./src/proofs/seating { Seating, is_shut_out, name_only_ranks_below }
 import ./src/ranking { Ranking }
 import ./src/rule { Rule, is_named }
-import ./src/settle { Losses }
+import ./src/settle { Settlement, Verdict }
 
 pub type Place = instruction.Place
 pub type Count = instruction.Count
@@ -24,6 +24,9 @@ pub type Outcome<Item: Owned> = instruction.Outcome<Item>
 pub type Explanation<Item: Owned> = explanation.Explanation<Item>
 pub type Reason<Item: Owned> = explanation.Reason<Item>
 pub type DuplicateItem = ranking.DuplicateItem
+
+// A leeway that no miss can exceed.
+pub const any_distance: Count = Int.max_value()
 
 pub type Arrangement<Item: Key + Copy + Owned> {
   // The final list, from the top.
@@ -35,11 +38,12 @@ pub type Arrangement<Item: Key + Copy + Owned> {
   explainer: Explainer,
 }
   claim is_in_order(@items, @explainer.order, @ranking)
-  claim are_rules_for(@instructions, @explainer.honored, @ranking)
-  claim every rule in @explainer.honored { @outcomes.get(rule.source) is some(:honored) }
+  claim are_rules_for(@instructions, @explainer.binding, @ranking)
+  claim every rule in @explainer.binding { @outcomes.get(rule.source) is some(:honored) }
 
 // Builds one list from the ranked items, best first, and the instructions. Taking the strongest
-// first, it honors each instruction that some list can meet along with those honored so far.
+// first, it gives each instruction the smallest miss within its leeway that some list allows along
+// with the honored and near ones so far.
 pub fn arrange<Item: Key + Copy + Owned>(
   ranked: [Item],
   instructions: [Instruction<Item>],
@@ -102,7 +106,7 @@ pub fn arrange<Item: Key + Copy + Owned>(
       match outcome {
         :yielded(winners) => no_list_meets(at, winners, instructions, ranked)
         :impossible => no_list_meets(at, [], instructions, ranked)
-        :honored | :absent(_) => true
+        :honored | :near(_, _) | :absent(_) => true
       }
     }
   }
@@ -112,21 +116,19 @@ pub fn arrange<Item: Key + Copy + Owned>(
 
   ranking = Ranking<Item>.new(ranked)
   rules = ranking.rules_for(instructions)
-  losses = settle_by_priority(rules, instructions, ranked.size)
-  prove every loser, winners in losses { no_list_meets(loser, winners, instructions, ranked) } by {
-    shut_out_rule_has_no_list(loser, winners, rules, instructions, ranked, ranking)
-  }
+  settlement = settle_by_priority(rules, instructions, ranked.size)
 
-  honored = rules.filter(rule => not losses.has(rule.source))
-  blocks = block.join(honored, ranked.size) catch _ { panic("honored rules don't clash") }
-  order = order_for(blocks, honored, ranked.size)
+  // A tie between explanations goes to the rule that comes first here.
+  binding = settlement.binding.sorted_by(rule => rule.source)
+  blocks = block.join(binding, ranked.size) catch _ { panic("binding rules don't clash") }
+  order = order_for(blocks, binding, ranked.size)
   items = order.applied_to(ranked)
   outcomes = List.filled_by(instructions.size, source => {
-    outcome_of(ranking.absent_items(instructions[source]), losses, source)
+    outcome_of(ranking.absent_items(instructions[source]), settlement.verdicts.get(source))
   })
 
   prove every rank, item in ranked {
-    if is_named(rank, honored) { is_touched(item, instructions, outcomes) }
+    if is_named(rank, binding) { is_touched(item, instructions, outcomes) }
   }
 
   Arrangement {
@@ -134,7 +136,7 @@ pub fn arrange<Item: Key + Copy + Owned>(
     outcomes,
     instructions,
     ranking,
-    explainer: Explainer(order, honored, blocks),
+    explainer: Explainer(order, binding, blocks),
   }
 }
 
@@ -175,20 +177,9 @@ fn settle_by_priority<Item: Owned>(
   rules: [Rule],
   instructions: [Instruction<Item>],
   size: Size,
-) -> Losses {
+) -> Settlement {
   proved require are_in_source_order(rules, instructions.size)
     and name_only_ranks_below(size, rules)
-  claim every rule in rules {
-    if result.get(rule.source) is some(winners) {
-      every winner in winners {
-        is_stronger(winner, rule.source, instructions)
-          and not result.has(winner)
-          and any other in rules { other.source == winner }
-      }
-    }
-  }
-
-  claim every loser, winners in result { is_shut_out(loser, winners, rules, size) }
 
   settle.settle(strongest_first(rules, instructions), size)
 }
@@ -210,15 +201,18 @@ fn strongest_first<Item: Owned>(
   rules
 }
 
-fn order_for(blocks: [Block], honored: [Rule], size: Size) -> Order {
+fn order_for(blocks: [Block], binding: [Rule], size: Size) -> Order {
   proposed = layout.lay_out(blocks, size)
-  Order.checked(proposed, size, honored) else panic("the layout keeps the package's promises")
+  Order.checked(proposed, size, binding) else panic("the layout keeps the package's promises")
 }
 
-fn outcome_of<Item: Owned>(take absent: List<Item>, losses: Losses, source: Size) -> Outcome<Item> {
-  if not absent.is_empty() { return :absent(absent) }
-  winners = losses.get(source) else return :honored
-  if winners.is_empty() { :impossible } else { :yielded(winners) }
+fn outcome_of<Item: Owned>(take absent: List<Item>, verdict: read Verdict?) -> Outcome<Item> {
+  match verdict {
+    none => :absent(absent)
+    some(:honored) => :honored
+    some(:near(miss, winners)) => :near(miss, winners)
+    some(:lost(winners)) => if winners.is_empty() { :impossible } else { :yielded(winners) }
+  }
 }
 
 spec fn Arrangement.is_for(self, ranked: [Item], instructions: [Instruction<Item>]) -> Bool {

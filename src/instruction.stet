@@ -31,30 +31,45 @@ pub fn Action.describe<Item: Owned + Shown>(self) -> Text {
 }
 
 // A higher priority is stronger. Of two equal ones, the earlier instruction is.
-pub data Instruction<Item: Owned> { item: Item, action: Action<Item>, priority: Int = 0 }
+pub data Instruction<Item: Owned> {
+  item: Item,
+  action: Action<Item>,
+  priority: Int = 0,
+  // The most places by which it may miss. `:after` is all or nothing, and ignores this.
+  leeway: Count = 0,
+}
 
-// An instruction has no effect on the list unless it's honored.
+// An instruction has no effect on the list unless it's honored or near. Those two bind weaker ones,
+// a near one to keep its item within its miss.
 pub type Outcome<Item: Owned> =
   // It's true of the final list.
   | honored
-  // No list meets it along with the instructions at these indexes, though one would without any one
-  // of them. They're all stronger and all honored, and the strongest is first.
+  // Its item is this many places from the nearest that it asks for. The instructions at these
+  // indexes rule out a smaller miss, and are listed as for `yielded`. There are none if no list at
+  // all gets nearer.
+  | near(Count, List<Size>)
+  // No list comes within its leeway along with the instructions at these indexes, though one would
+  // without any one of them. They're all stronger and all binding, and the strongest is first.
   | yielded(List<Size>)
   // It names these items, which aren't in the ranking.
   | absent(List<Item>)
-  // No list of these items meets it, as with a pin past the end.
+  // No list of these items comes within its leeway, as with a pin past the end.
   | impossible
 
 Outcome<Item: Owned + Shown> is Shown {
   fn text(self) -> Text {
     match self {
       :honored => "honored"
-      :yielded(winners) => "yielded to {winners.map(index => "instruction {index}").join(" and ")}"
+      :near(miss, winners) if winners.is_empty() => "missed by {miss}"
+      :near(miss, winners) => "missed by {miss}, held back by {listed(winners)}"
+      :yielded(winners) => "yielded to {listed(winners)}"
       :absent(items) => "the ranking has no {items.map(item => "{item}").join(" or ")}"
       :impossible => "no list of these items meets it"
     }
   }
 }
+
+fn listed(indexes: [Size]) -> Text { indexes.map(index => "instruction {index}").join(" and ") }
 
 // The package's claims are written in these terms.
 

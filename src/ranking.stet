@@ -75,7 +75,7 @@ pub fn Ranking.rule_for(self, instruction: Instruction<Item>, source: Size) -> R
     :after(leader) => :after(try @rank_of(leader))
   }
 
-  Rule { source, rank, demand }
+  Rule { source, rank, demand, leeway: if demand is :after(_) { 0 } else { instruction.leeway } }
 }
 
 fn inside(first: Int, last: Int) -> Demand { :inside(Window { first, last }) }

@@ -3,6 +3,8 @@
 
 import bitset { BitSet }
 
+import ./instruction { Count }
+
 // The slots from `first` to `last`, both included. There are none if `first` is the greater.
 pub data Window { first: Int, last: Int }
 
@@ -29,7 +31,17 @@ pub fn Window.span(self, other: Window) -> Window {
 pub type Demand = inside(Window) | after(Size)
 
 // `source` is the index of the instruction that the rule came from.
-pub data Rule { source: Size, rank: Size, demand: Demand }
+pub data Rule { source: Size, rank: Size, demand: Demand, leeway: Count = 0 }
+
+// Returns the rule that allows every slot within `miss` of this one's, in a list of `size` items.
+pub fn Rule.widened(self, miss: Count, size: Size) -> Rule {
+  :inside(window) = @demand else return self
+  if miss == 0 { return self }
+
+  // An end that saturates is outside the list, so it's cut off anyway.
+  wide = Window { first: window.first.saturating_sub(miss), last: window.last.saturating_add(miss) }
+  Rule { ..self, demand: :inside(wide.intersection(Window { first: 0, last: size - 1 })) }
+}
 
 pub fn Rule.names(self, rank: Size) -> Bool { @rank == rank or @demand == :after(rank) }
 

@@ -1,53 +1,91 @@
-// Decides which rules are honored, and which rules each of the others yields to.
+// Decides how near each rule gets, and which stronger rules keep it from getting nearer.
 
 part proofs/settle
 
 import ./blame { Placement }
 import ./block { Block, Clash, block_is_seated_whole, share_no_item }
+import ./instruction { Count }
 import ./packing { Piece }
 import ./proofs/fit { Packing, cannot_fit }
-import ./proofs/seating { Seating, is_clash, is_shut_out, name_only_ranks_below, still_shut_out }
+import ./proofs/seating { Seating, is_clash, is_shut_out, name_only_ranks_below }
 import ./rule { Rule }
 
-// For the source of each rule that isn't honored, the sources of the rules that it yields to,
-// strongest first. There are none if no list could meet it.
-pub type Losses = Map<Size, List<Size>>
+// The lists hold a rule's winners: the sources of the rules that keep it from a smaller miss, or
+// outside its leeway, strongest first. There are none if no list at all could do better.
+pub type Verdict = honored | near(Count, List<Size>) | lost(List<Size>)
 
-// Takes the rules strongest first, and honors each one that some list of `size` items can meet
-// along with those honored so far.
-pub fn settle(rules: [Rule], size: Size) -> Losses {
+// Returns none if the rule has no effect.
+fn Verdict.miss(self) -> Count? {
+  match self {
+    :honored => 0
+    :near(miss, _) => miss
+    :lost(_) => none
+  }
+}
+
+pub data Settlement {
+  // By source.
+  verdicts: Map<Size, Verdict>,
+  // The rules that weren't lost, each widened by its miss.
+  binding: List<Rule>,
+}
+
+// Takes the rules strongest first, and gives each the smallest miss within its leeway that some
+// list of `size` items allows along with those that bind so far.
+pub fn settle(rules: [Rule], size: Size) -> Settlement {
   proved require rules.all_distinct(rule => rule.source) and name_only_ranks_below(size, rules)
-  claim blames_earlier_winners(result, rules)
-  claim every loser, winners in result { is_shut_out(loser, winners, rules, size) }
 
-  var honored = List<Rule>(), losses = Losses()
-  for at, rule in rules {
-    invariant blames_earlier_winners(losses, rules[..at])
-    invariant every winner in honored { rules[..at].has(winner) and not losses.has(winner.source) }
-    invariant every later in at..rules.size { not losses.has(rules[later].source) }
-    invariant every loser, winners in losses { is_shut_out(loser, winners, rules, size) }
+  var verdicts = Map<Size, Verdict>(), binding = List<Rule>()
+  for rule in rules {
+    verdict = judge(rule, binding, size)
+    if verdict.miss() is some(miss) { binding.push(rule.widened(miss, size)) }
+    verdicts[rule.source] = verdict
+  }
 
-    if try_together(rule, honored, size) is :clashes(clash) {
-      suspects = suspects_in(clash, rule, honored, size)
-      spec involved = suspects + [rule]
-      losses[rule.source] = winners_over(rule, suspects, size)
-      proof still_shut_out(rule.source, losses[rule.source], involved, rules, size)
+  Settlement { verdicts, binding }
+}
+
+fn judge(rule: Rule, binding: [Rule], size: Size) -> Verdict {
+  proved require name_only_ranks_below(size, binding + [rule])
+
+  :clashes(in_full) = try_together(rule, binding, size) else return :honored
+  if rule.leeway == 0 { return :lost(winners_in(in_full, rule, binding, size)) }
+
+  widest = rule.widened(rule.leeway, size)
+  if try_together(widest, binding, size) is :clashes(clash) {
+    return :lost(winners_in(clash, widest, binding, size))
+  }
+
+  // A binary search. There's a list for `miss`, and `clash` shows that there's none for `too_near`.
+  var miss = rule.leeway, too_near: Count = 0, clash = in_full
+  while miss - too_near > 1 {
+    guess = too_near + (miss - too_near) / 2
+    if try_together(rule.widened(guess, size), binding, size) is :clashes(found) {
+      too_near = guess
+      clash = found
     } else {
-      honored.push(rule)
+      miss = guess
     }
   }
 
-  losses
+  :near(miss, winners_in(clash, rule.widened(too_near, size), binding, size))
 }
 
-// Returns some honored rules that are enough to shut the loser out.
-fn suspects_in(clash: Clash, loser: Rule, honored: [Rule], size: Size) -> List<Rule> {
-  proved require name_only_ranks_below(size, honored + [loser])
-  proved require is_clash(clash.ranks, honored + [loser], size)
-  claim every rule in result { honored.has(rule) }
+fn winners_in(clash: Clash, loser: Rule, binding: [Rule], size: Size) -> List<Size> {
+  proved require name_only_ranks_below(size, binding + [loser])
+  proved require is_clash(clash.ranks, binding + [loser], size)
+
+  winners_over(loser, suspects_in(clash, loser, binding, size), size)
+}
+
+// Returns some binding rules that are enough to shut the loser out.
+fn suspects_in(clash: Clash, loser: Rule, binding: [Rule], size: Size) -> List<Rule> {
+  proved require name_only_ranks_below(size, binding + [loser])
+  proved require is_clash(clash.ranks, binding + [loser], size)
+  claim every rule in result { binding.has(rule) }
   claim cannot_all_hold(result + [loser], size)
 
-  involved = involved_in(clash, honored)
+  involved = involved_in(clash, binding)
 
   // The shortcut isn't proved, so a search has to bear it out.
   fewer = blame.without_idle(loser, involved, size)
@@ -122,15 +160,4 @@ fn try_together(newcomer: Rule, others: [Rule], size: Size) -> Trial {
 fn involved_in(clash: Clash, rules: [Rule]) -> List<Rule> {
   ranks = Set.of(clash.ranks)
   rules.filter(rule => ranks.has(rule.rank))
-}
-
-// Whether each loser yields only to rules that come before it and aren't losers themselves.
-pub spec fn blames_earlier_winners(losses: Losses, rules: [Rule]) -> Bool {
-  every at, loser in rules {
-    if losses.get(loser.source) is some(winners) {
-      every winner in winners {
-        not losses.has(winner) and any earlier in 0..at { rules[earlier].source == winner }
-      }
-    }
-  }
 }

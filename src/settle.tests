@@ -9,7 +9,9 @@ fn losers(rows: [(Size, Demand)]) -> List<(Size, List<Size>)> {
     Rule { source, rank, demand }
   })
 
-  settle(rules, 10).map((loser, winners) => (loser, winners))
+  settle(rules, 10).verdicts.filter_map((loser, verdict) => {
+    if verdict is :lost(winners) { (loser, winners) } else { none }
+  })
 }
 
 test "a stronger rule makes room for a weaker one if it can" {

@@ -1,10 +1,15 @@
 // Helpers for tests whose items are letters.
 
-import pins { Action, Arrangement, Instruction }
+import pins { Action, Arrangement, Count, Instruction }
 import random { Rng }
 
-pub fn ask(item: Char, action: Action<Char>, priority: Int = 0) -> Instruction<Char> {
-  Instruction { item, action, priority }
+pub fn ask(
+  item: Char,
+  action: Action<Char>,
+  priority: Int = 0,
+  leeway: Count = 0,
+) -> Instruction<Char> {
+  Instruction { item, action, priority, leeway }
 }
 
 pub fn arranged(letters: Str, instructions: [Instruction<Char>]) -> Arrangement<Char> {
