@@ -8,7 +8,7 @@ part src/proofs/pins
 import ./src/block { Block }
 import ./src/explainer { Explainer }
 import ./src/explanation
-import ./src/instruction { is_stronger, no_list_meets }
+import ./src/instruction { is_stronger, miss_of, no_list_meets }
 import ./src/layout
 import ./src/order { Order }
 import ./src/proofs/seating { Seating, is_shut_out, name_only_ranks_below }
@@ -162,7 +162,15 @@ pub fn Arrangement.explain(self, item: Item) -> Explanation<Item>? {
     :moved_up(ranks) => :moved_up(@items_ranked(ranks))
   }
 
-  Explanation { item, ranked_place: rank + 1, place: @explainer.slot_of(rank) + 1, reason }
+  place = @explainer.slot_of(rank) + 1
+  Explanation { item, ranked_place: rank + 1, place, reason, miss: @miss_in(reason) }
+}
+
+fn Arrangement.miss_in(self, reason: Reason<Item>) -> Count {
+  match reason {
+    :instructed(at, _) | :carried(at, _) | :found_room(at, _) => miss_of(@outcomes[at])
+    :unmoved | :pushed_down(_) | :moved_up(_) => 0
+  }
 }
 
 fn Arrangement.items_ranked(self, ranks: [Size]) -> List<Item> {

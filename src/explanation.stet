@@ -1,16 +1,18 @@
 // Why an item is where it is, as data and in words.
 
-import ./instruction { Instruction, Place }
+import ./instruction { Count, Instruction, Place }
 
 pub data Explanation<Item: Owned> {
   item: Item,
   ranked_place: Place,
   place: Place,
   reason: Reason<Item>,
+  // The miss of the instruction that the reason names, if that's near. Otherwise it's 0.
+  miss: Count = 0,
 }
 
-// The first three cases hold an honored instruction, after its index in the caller's list. The
-// last two list their items in ranked order.
+// The first three cases hold an honored or near instruction, after its index in the caller's list.
+// The last two list their items in ranked order.
 pub type Reason<Item: Owned> =
   // This instruction on the item put it there.
   | instructed(Size, Instruction<Item>)
@@ -37,7 +39,8 @@ pub fn Explanation.describe<Item: Owned + Shown>(self) -> Text {
   }
 
   was = if @place == @ranked_place { "" } else { " (was {@ranked_place})" }
-  "{@place}. {@item}{was}: {why}"
+  missed = if @miss == 0 { "" } else { ", but missed by {@miss}" }
+  "{@place}. {@item}{was}: {why}{missed}"
 }
 
 fn listed<Item: Owned + Shown>(items: [Item]) -> Text { items.map(item => "{item}").join(", ") }

@@ -56,6 +56,11 @@ pub type Outcome<Item: Owned> =
   // No list of these items comes within its leeway, as with a pin past the end.
   | impossible
 
+// Returns 0 unless the outcome is near.
+pub fn miss_of<Item: Owned>(outcome: Outcome<Item>) -> Count {
+  if outcome is :near(miss, _) { miss } else { 0 }
+}
+
 Outcome<Item: Owned + Shown> is Shown {
   fn text(self) -> Text {
     match self {

@@ -1,4 +1,4 @@
-import pins { Instruction }
+import pins { Instruction, any_distance }
 
 import ./letters { arranged, ask }
 
@@ -93,6 +93,42 @@ test "each kind of instruction has its own words" {
   expect lines("abcde", [ask('d', :keep_in_top(2))])[1] == "2. d (was 4): kept in the top 2"
   expect lines("abcde", [ask('b', :keep_out_of_top(3))])[3] == "4. b (was 2): kept out of the top 3"
   expect lines("abcde", [ask('d', :after('a'))])[1] == "2. d (was 4): placed directly after a"
+}
+
+test "a near instruction is credited with its miss, and a bystander isn't told of it" {
+  instructions = [ask('a', :pin(1), 9), ask('e', :lift(5), leeway: any_distance)]
+  expect lines("abcdefgh", instructions)[..3] == [
+    "1. a: pinned at 1",
+    "2. e (was 5): lifted by 5 or more, or to the top, but missed by 1",
+    "3. b (was 2): passed by e",
+  ]
+
+  result = arranged("abcdefgh", instructions)
+  expect ['a', 'e', 'b'].filter_map(letter => result.explain(letter)?.miss) == [0, 1, 0]
+}
+
+test "a near pin is told with the place that it asked for" {
+  expect lines("abcdefgh", [ask('g', :pin(3), 9), ask('h', :pin(3), 5, leeway: 1)])[3]
+    == "4. h (was 8): pinned at 3, but missed by 1"
+}
+
+test "a leader is told the miss of the instruction that carried it" {
+  expect lines("abcdefgh", [
+    ask('h', :pin(2), 9),
+    ask('g', :after('f'), 5),
+    ask('g', :keep_in_top(3), leeway: 5),
+  ])[2] == "3. f (was 6): kept together with g, which is kept in the top 3, but missed by 1"
+}
+
+test "a near instruction that allows just one place gets the credit where the item was ranked" {
+  expect lines("abcdefgh", [ask('h', :pin(10), leeway: 2)])[7]
+    == "8. h: pinned at 10, but missed by 2"
+  expect lines("abc", [ask('a', :keep_in_top(0), leeway: 1)])[0]
+    == "1. a: kept in the top 0, but missed by 1"
+}
+
+test "a near instruction that moved nothing gets no credit" {
+  expect lines("abc", [ask('a', :pin(1)), ask('b', :lift(1), leeway: 1)])[1] == "2. b: as ranked"
 }
 
 test "an absent item has no explanation" {
