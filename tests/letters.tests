@@ -1,6 +1,6 @@
 // Helpers for tests whose items are letters.
 
-import pins { Action, Arrangement, Count, Instruction }
+import pins { Action, Arrangement, Count, Instruction, Outcome, any_distance }
 import random { Rng }
 
 pub fn ask(
@@ -34,6 +34,65 @@ pub fn meets(list: [Char], ranked: [Char], instruction: Instruction<Char>) -> Bo
     :keep_in_top(count) => now <= count
     :keep_out_of_top(count) => now > count
     :after(leader) => now == place_in(list, leader) + 1
+  }
+}
+
+// The distance from a place to the nearest one that the instruction asks for.
+fn miss_at(place: Int, ranked: [Char], instruction: Instruction<Char>) -> Int {
+  was = place_in(ranked, instruction.item)
+  match instruction.action {
+    :pin(wanted) => (place - wanted).abs()
+    :lift(count) => max(place - max(was - count, 1), 0)
+    :lower(count) => max(was + min(count, ranked.size - was) - place, 0)
+    :keep_in_top(count) => max(place - count, 0)
+    :keep_out_of_top(count) => max(count - (place - 1), 0)
+    :after(_) => panic("it asks for no place")
+  }
+}
+
+// Returns none if the instruction is all or nothing, and the list doesn't meet it.
+pub fn miss_in(list: [Char], ranked: [Char], instruction: Instruction<Char>) -> Int? {
+  if meets(list, ranked, instruction) { return 0 }
+  if instruction.action is :after(_) { return none }
+  miss_at(place_in(list, instruction.item), ranked, instruction)
+}
+
+pub fn is_within(miss: Int, list: [Char], ranked: [Char], instruction: Instruction<Char>) -> Bool {
+  miss_in(list, ranked, instruction) is some(actual) and actual <= miss
+}
+
+// Returns instructions without leeway that together allow just the places within the miss.
+pub fn without_leeway(
+  miss: Int,
+  ranked: [Char],
+  instruction: Instruction<Char>,
+) -> List<Instruction<Char>> {
+  item = instruction.item
+  if miss == 0 or instruction.action is :after(_) { return [ask(item, instruction.action)] }
+
+  places = List
+    .filled_by(ranked.size, above => above + 1)
+    .filter(place => miss_at(place, ranked, instruction) <= miss)
+  first = places.first() else return [ask(item, :keep_in_top(0))]
+  [ask(item, :keep_out_of_top(first - 1)), ask(item, :keep_in_top(places[places.size - 1]))]
+}
+
+// Returns the miss of an honored or near instruction, and none for any other.
+pub fn binding_miss(outcome: Outcome<Char>) -> Int? {
+  match outcome {
+    :honored => 0
+    :near(miss, _) => miss
+    :yielded(_) | :absent(_) | :impossible => none
+  }
+}
+
+// Gives most of the instructions some leeway, and has a few ask for places beyond the list.
+pub fn add_leeway(edit rng: Rng, edit instructions: List<Instruction<Char>>) {
+  for edit one in instructions {
+    one.leeway = if rng.below(3) == 0 { any_distance } else { rng.below(4) }
+    if rng.below(4) > 0 { continue }
+    if one.action is :pin(place) { one.action = :pin(place + 2) }
+    if one.action is :keep_out_of_top(count) { one.action = :keep_out_of_top(count + 2) }
   }
 }
 

@@ -1,16 +1,17 @@
 // Checks the rules that aren't proved on lists that are too long for the model. Each test asks
 // `arrange` a second question, whose answer can be trusted: it's proved to honor all of some
-// instructions exactly when a list can meet them.
+// instructions without leeway exactly when a list can meet them.
 
 import pins { Arrangement, Instruction }
 import random
 
-import ./letters { ask }
+import ./letters { ask, binding_miss, without_leeway }
 
-fn drawn(seed: Int) -> (List<Char>, List<Instruction<Char>>) {
+fn drawn(seed: Int, has_leeway: Bool) -> (List<Char>, List<Instruction<Char>>) {
   var rng = random.new(seed)
   ranked = "qwertyuiopasdfghjklzxcvbnm"[..8 + rng.below(19)].char_list()
-  instructions = letters.random_instructions(edit rng, ranked, rng.below(50))
+  var instructions = letters.random_instructions(edit rng, ranked, rng.below(50))
+  if has_leeway { letters.add_leeway(edit rng, edit instructions) }
   (ranked, instructions)
 }
 
@@ -18,40 +19,67 @@ fn can_all_hold(ranked: [Char], instructions: [Instruction<Char>]) -> Bool {
   pins.arrange(ranked, instructions).outcomes.all(outcome => outcome is :honored)
 }
 
-fn honored_by(
-  result: Arrangement<Char>,
-  instructions: [Instruction<Char>],
-) -> List<Instruction<Char>> {
-  var honored = List<Instruction<Char>>()
-  for at, outcome in result.outcomes {
-    if outcome is :honored { honored.push(instructions[at]) }
-  }
-
-  honored
+// Returns the indexes of the honored and near instructions.
+fn binding_in(result: Arrangement<Char>) -> List<Size> {
+  List
+    .filled_by(result.outcomes.size, at => Size(at))
+    .filter(at => binding_miss(result.outcomes[at]) is not none)
 }
 
-test "an instruction could hold without any one of those that it yields to" {
+// Returns what the honored or near instructions at these indexes hold their items to.
+fn terms_of(
+  indexes: [Size],
+  result: Arrangement<Char>,
+  ranked: [Char],
+  instructions: [Instruction<Char>],
+) -> List<Instruction<Char>> {
+  indexes.flat_map(at => {
+    miss = binding_miss(result.outcomes[at]) else panic("instruction {at} doesn't bind")
+    without_leeway(miss, ranked, instructions[at])
+  })
+}
+
+test "an instruction could do better without any one of its winners" {
   // Without groups, most winners are found by the shortcuts in blame.stet.
   has_groups = each(true, false)
+  has_leeway = each(false, true)
   for seed in 0..1000 {
-    (ranked, asked) = drawn(seed)
+    (ranked, asked) = drawn(seed, has_leeway)
     instructions = asked.filter(one => has_groups or one.action is not :after(_))
-    for loser, outcome in pins.arrange(ranked, instructions).outcomes {
-      :yielded(winners) = outcome else continue
+    result = pins.arrange(ranked, instructions)
+    for loser, outcome in result.outcomes {
+      (denied, winners) = match outcome {
+        :yielded(indexes) => (instructions[loser].leeway, indexes)
+        :near(miss, indexes) => (miss - 1, indexes)
+        else => continue
+      }
+
       expect winners == winners.sorted_by(at => (-instructions[at].priority, at))
+      better = without_leeway(denied, ranked, instructions[loser])
       for dropped in 0..winners.size {
-        kept = winners[..dropped] + winners[dropped + 1..] + [loser]
-        expect can_all_hold(ranked, kept.map(at => instructions[at]))
+        kept = winners[..dropped] + winners[dropped + 1..]
+        expect can_all_hold(ranked, terms_of(kept, result, ranked, instructions) + better)
       }
     }
   }
 }
 
-test "the instructions that aren't honored change no place and no explanation" {
+test "weaker instructions change no outcome" {
   for seed in 0..1000 {
-    (ranked, instructions) = drawn(seed)
+    (ranked, asked) = drawn(seed, true)
+    instructions = asked.sorted_by(one => -one.priority)
+    outcomes = pins.arrange(ranked, instructions).outcomes
+    count = seed % (instructions.size + 1)
+    expect pins.arrange(ranked, instructions[..count]).outcomes == outcomes[..count]
+  }
+}
+
+test "the instructions that are neither honored nor near change no place and no explanation" {
+  has_leeway = each(false, true)
+  for seed in 0..1000 {
+    (ranked, instructions) = drawn(seed, has_leeway)
     result = pins.arrange(ranked, instructions)
-    without = pins.arrange(ranked, honored_by(result, instructions))
+    without = pins.arrange(ranked, binding_in(result).map(at => instructions[at]))
     expect without.items == result.items
     for letter in ranked {
       expect without.explain(letter)?.describe() == result.explain(letter)?.describe()
@@ -60,10 +88,11 @@ test "the instructions that aren't honored change no place and no explanation" {
 }
 
 test "no better-ranked item could have had any place" {
+  has_leeway = each(false, true)
   for seed in 0..200 {
-    (ranked, instructions) = drawn(seed)
+    (ranked, instructions) = drawn(seed, has_leeway)
     result = pins.arrange(ranked, instructions)
-    var settled = honored_by(result, instructions)
+    var settled = terms_of(binding_in(result), result, ranked, instructions)
     for above, letter in result.items {
       for better in ranked[..letters.place_in(ranked, letter) - 1] {
         if result.items[..above].has(better) { continue }

@@ -1,9 +1,9 @@
 // Compares the package with a model that looks through every order of a few letters.
 
-import pins { Action, Instruction }
+import pins { Action, Count, Instruction, any_distance }
 import random
 
-import ./letters { ask, meets }
+import ./letters { ask, is_within, meets, miss_in }
 
 // Returns every order of the letters. One that gives a higher place to a better-ranked letter comes
 // first.
@@ -24,35 +24,62 @@ fn expect_as_modeled(ranked: [Char], orders: [List<Char>], instructions: [Instru
   result = pins.arrange(ranked, instructions)
   expect result.outcomes.size == instructions.size
 
+  // `misses` has the honored and near instructions, strongest first.
   indexes = List.filled_by(instructions.size, index => Size(index))
-  var lists = copy orders, honored = List<Size>()
+  var lists = copy orders, misses = Map<Size, Int>()
   for index in indexes.sorted_by(at => -i128(instructions[at].priority)) {
     instruction = instructions[index]
     outcome = result.outcomes[index]
     absent = absent_letters(ranked, instruction)
     if not absent.is_empty() {
       expect outcome == :absent(absent)
-    } else if lists.any(list => meets(list, ranked, instruction)) {
-      expect outcome == :honored
-      lists.retain(list => meets(list, ranked, instruction))
-      honored.push(index)
-    } else if not orders.any(list => meets(list, ranked, instruction)) {
+      continue
+    }
+
+    smallest = lists.filter_map(list => miss_in(list, ranked, instruction)).min()
+    if smallest is some(miss) and miss <= instruction.leeway {
+      if miss == 0 {
+        expect outcome == :honored
+      } else {
+        :near(told, winners) = outcome else panic("instruction {index} should have been near")
+        expect told == miss and miss_in(result.items, ranked, instruction) == miss
+        nearer = orders.filter(list => is_within(miss - 1, list, ranked, instruction))
+        expect_ruled_out(nearer, winners, misses, ranked, instructions)
+      }
+
+      lists.retain(list => is_within(miss, list, ranked, instruction))
+      misses[index] = miss
+      continue
+    }
+
+    near_enough = orders.filter(list => is_within(instruction.leeway, list, ranked, instruction))
+    if near_enough.is_empty() {
       expect outcome == :impossible
     } else {
       :yielded(winners) = outcome else panic("instruction {index} should have yielded")
-      expect winners == honored.filter(stronger => winners.has(stronger))
-
-      // Every list that meets the loser breaks a winner, and for each winner, one breaks only that.
-      broken = orders
-        .filter(list => meets(list, ranked, instruction))
-        .map(list => winners.filter(winner => not meets(list, ranked, instructions[winner])))
-      expect not broken.has([])
-      expect winners.all(winner => broken.has([winner]))
+      expect_ruled_out(near_enough, winners, misses, ranked, instructions)
     }
   }
 
   expect result.items == lists[0]
-  expect pins.arrange(ranked, honored.map(index => instructions[index])).items == result.items
+  expect pins.arrange(ranked, misses.map((index, _) => instructions[index])).items == result.items
+}
+
+// Each of the lists breaks a winner, and for each winner, one breaks only that.
+fn expect_ruled_out(
+  lists: [List<Char>],
+  winners: [Size],
+  misses: Map<Size, Int>,
+  ranked: [Char],
+  instructions: [Instruction<Char>],
+) {
+  expect winners == misses.keys().filter(stronger => winners.has(stronger))
+  broken = lists.map(list => {
+    winners.filter(winner => not is_within(misses[winner], list, ranked, instructions[winner]))
+  })
+
+  expect not broken.has([])
+  expect winners.all(winner => broken.has([winner]))
 }
 
 // Returns every instruction that names these letters and whose number is at most `limit`.
@@ -75,13 +102,25 @@ test "every pair of instructions on up to four letters" {
   }
 }
 
+test "every pair of instructions with leeway on three letters" {
+  ranked = "cab".char_list()
+  orders = every_order(ranked)
+  leeway: Count = each(1, 2, any_distance)
+  instructions = every_instruction("abc", 5).map(one => Instruction { ..one, leeway })
+  for first in instructions {
+    for second in instructions { expect_as_modeled(ranked, orders, [first, second]) }
+  }
+}
+
 test "random instructions on up to seven letters" {
+  has_leeway = each(false, true)
   (size, rounds) = each((4, 5000), (5, 5000), (6, 2000), (7, 500))
   ranked = "dagcfbe"[..size].char_list()
   orders = every_order(ranked)
   var rng = random.new(size)
   for _ in 0..rounds {
-    instructions = letters.random_instructions(edit rng, ranked, 1 + rng.below(12))
+    var instructions = letters.random_instructions(edit rng, ranked, 1 + rng.below(12))
+    if has_leeway { letters.add_leeway(edit rng, edit instructions) }
     expect_as_modeled(ranked, orders, instructions)
   }
 }
@@ -89,6 +128,12 @@ test "random instructions on up to seven letters" {
 test "numbers and priorities of any size" (rows: List<(u8, Action<Char>, Int)>) {
   ranked = "cadb".char_list()
   instructions = rows.map(((pick, action, priority)) => ask(ranked[pick % 4], action, priority))
+  expect_as_modeled(ranked, every_order(ranked), instructions)
+}
+
+test "leeways of any size" (rows: List<(u8, Action<Char>, Count)>) {
+  ranked = "cadb".char_list()
+  instructions = rows.map(((pick, action, leeway)) => ask(ranked[pick % 4], action, 0, leeway))
   expect_as_modeled(ranked, every_order(ranked), instructions)
 }
 

@@ -1,10 +1,10 @@
 // Compares explanations with a model of the README's rules, and with what happens to an item when
 // the instruction that it was told of is taken away.
 
-import pins { Action, Arrangement, Explanation, Instruction, Reason }
+import pins { Action, Arrangement, Count, Explanation, Instruction, Reason }
 import random { Rng }
 
-import ./letters { ask, meets, place_in }
+import ./letters { ask, binding_miss, is_within, place_in, without_leeway }
 
 // One call of `arrange`.
 data Call { ranked: List<Char>, instructions: List<Instruction<Char>>, result: Arrangement<Char> }
@@ -13,28 +13,37 @@ fn Call.of(ranked: [Char], instructions: [Instruction<Char>]) -> Call {
   Call { ranked, instructions, result: pins.arrange(ranked, instructions) }
 }
 
-fn random_call(edit rng: Rng) -> Call {
+fn random_call(edit rng: Rng, has_leeway: Bool = false) -> Call {
   ranked = "qwertyuiopasdfghjklzxcvbnm"[..1 + rng.below(26)].char_list()
-  Call.of(ranked, letters.random_instructions(edit rng, ranked, rng.below(30)))
+  var instructions = letters.random_instructions(edit rng, ranked, rng.below(30))
+  if has_leeway { letters.add_leeway(edit rng, edit instructions) }
+  Call.of(ranked, instructions)
 }
 
 fn Call.was(self, letter: Char) -> Int { place_in(@ranked, letter) }
 
 fn Call.now(self, letter: Char) -> Int { place_in(@result.items, letter) }
 
-fn Call.honored(self) -> List<Size> {
-  List.filled_by(@instructions.size, at => Size(at)).filter(at => @result.outcomes[at] is :honored)
+// The honored and near instructions.
+fn Call.binding(self) -> List<Size> {
+  List
+    .filled_by(@instructions.size, at => Size(at))
+    .filter(at => binding_miss(@result.outcomes[at]) is not none)
+}
+
+fn Call.miss_of(self, at: Size) -> Int {
+  binding_miss(@result.outcomes[at]) else panic("instruction {at} doesn't bind")
 }
 
 // The honored instruction that puts this letter after another.
 fn Call.tie_of(self, letter: Char) -> Size? {
-  @honored()
+  @binding()
     .first_where(at => @instructions[at].item == letter and @instructions[at].action is :after(_))
 }
 
-// The honored instructions that limit the places of these letters.
+// The binding instructions that limit the places of these letters.
 fn Call.limits_on(self, group: [Char]) -> List<Size> {
-  @honored()
+  @binding()
     .filter(at => group.has(@instructions[at].item) and @instructions[at].action is not :after(_))
 }
 
@@ -49,7 +58,9 @@ fn Call.groups(self) -> List<List<Char>> {
   groups
 }
 
-fn Call.allows(self, at: Size, list: [Char]) -> Bool { meets(list, @ranked, @instructions[at]) }
+fn Call.allows(self, at: Size, list: [Char]) -> Bool {
+  is_within(@miss_of(at), list, @ranked, @instructions[at])
+}
 
 // The list in which a group has changed places with a partner.
 data Trade { partner: List<Char>, list: List<Char> }
@@ -84,7 +95,8 @@ fn Call.has_placed(self, limit: Size, group: [Char], trades: [Trade]) -> Bool {
 
   ties = group.filter_map(letter => @tie_of(letter)).map(at => @instructions[at])
   place_without = Call.of(@ranked, ties).now(group[0])
-  place_with = Call.of(@ranked, ties + [@instructions[limit]]).now(group[0])
+  terms = without_leeway(@miss_of(limit), @ranked, @instructions[limit])
+  place_with = Call.of(@ranked, ties + terms).now(group[0])
   place_with != place_without and place_with == @now(group[0])
 }
 
@@ -119,20 +131,30 @@ fn expect_explained_as_modeled(call: Call) {
     trades = call.trades(groups, own)
     for item in group {
       reason = call.modeled_reason(item, group, trades)
+      miss = if reason is :instructed(at, _) | :carried(at, _) { call.miss_of(at) } else { 0 }
       expect call.result.explain(item)
-        == Explanation { item, ranked_place: call.was(item), place: call.now(item), reason }
+        == Explanation { item, ranked_place: call.was(item), place: call.now(item), reason, miss }
     }
   }
 }
 
 test "every explanation is the one that the model gives" {
   var rng = random.new(7 + each(0..5))
-  for _ in 0..1000 { expect_explained_as_modeled(random_call(edit rng)) }
+  has_leeway = each(false, true)
+  for _ in 0..1000 {
+    expect_explained_as_modeled(random_call(edit rng, has_leeway))
+  }
 }
 
 test "explanations of numbers of any size" (rows: List<(u8, Action<Char>)>) {
   ranked = "cadb".char_list()
   instructions = rows.map(((pick, action)) => ask(ranked[pick % 4], action))
+  expect_explained_as_modeled(Call.of(ranked, [ask('b', :after('a'))] + instructions))
+}
+
+test "explanations of leeways of any size" (rows: List<(u8, Action<Char>, Count)>) {
+  ranked = "cadb".char_list()
+  instructions = rows.map(((pick, action, leeway)) => ask(ranked[pick % 4], action, 0, leeway))
   expect_explained_as_modeled(Call.of(ranked, [ask('b', :after('a'))] + instructions))
 }
 
@@ -153,7 +175,7 @@ test "without groups, an instruction that gets the credit is enough or else is n
       if has_moved and Call.of(call.ranked, [cause]).now(letter) == call.now(letter) { continue }
 
       // Another that pushes the same way could stand in for it, so those go too.
-      others = call.honored()
+      others = call.binding()
         .map(index => call.instructions[index])
         .filter(other => other.item != letter or pushes_down(other) != pushes_down(cause))
       expect Call.of(call.ranked, others).now(letter) != call.now(letter)
