@@ -8,7 +8,7 @@ import ./instruction { Count }
 import ./packing { Piece }
 import ./proofs/fit { Packing, cannot_fit }
 import ./proofs/seating { Seating, is_clash, is_shut_out, name_only_ranks_below }
-import ./rule { Rule }
+import ./rule { Demand, Rule }
 
 // The lists hold a rule's winners: the sources of the rules that keep it from a smaller miss, or
 // outside its leeway, strongest first. There are none if no list at all could do better.
@@ -36,8 +36,12 @@ pub fn settle(rules: [Rule], size: Size) -> Settlement {
   proved require rules.all_distinct(rule => rule.source) and name_only_ranks_below(size, rules)
 
   var verdicts = Map<Size, Verdict>(), binding = List<Rule>()
+
+  // In a bulk edit, each rule misses by about as much as the last one that asked for the same.
+  var last_misses = Map<Demand, Count>()
   for rule in rules {
-    verdict = judge(rule, binding, size)
+    verdict = judge(rule, binding, size, last_misses.get(rule.demand) else 1)
+    if verdict is :near(miss, _) { last_misses[rule.demand] = miss }
     if verdict.miss() is some(miss) { binding.push(rule.widened(miss, size)) }
     verdicts[rule.source] = verdict
   }
@@ -45,7 +49,8 @@ pub fn settle(rules: [Rule], size: Size) -> Settlement {
   Settlement { verdicts, binding }
 }
 
-fn judge(rule: Rule, binding: [Rule], size: Size) -> Verdict {
+// `likely_miss` only decides how many searches this takes.
+fn judge(rule: Rule, binding: [Rule], size: Size, likely_miss: Count) -> Verdict {
   proved require name_only_ranks_below(size, binding + [rule])
 
   :clashes(in_full) = try_together(rule, binding, size) else return :honored
@@ -56,16 +61,22 @@ fn judge(rule: Rule, binding: [Rule], size: Size) -> Verdict {
     return :lost(winners_in(clash, widest, binding, size))
   }
 
-  // A binary search. There's a list for `miss`, and `clash` shows that there's none for `too_near`.
+  // There's a list for `miss`, and `clash` shows that there's none for `too_near`. The guesses move
+  // away from the likely miss in growing strides, and halve the gap once they overshoot.
   var miss = rule.leeway, too_near: Count = 0, clash = in_full
+  var next = i128(min(likely_miss, miss - 1)), stride: i128 = 1
   while miss - too_near > 1 {
-    guess = too_near + (miss - too_near) / 2
+    guess: Count = if too_near < next < miss { Int(next) } else { too_near + (miss - too_near) / 2 }
     if try_together(rule.widened(guess, size), binding, size) is :clashes(found) {
       too_near = guess
       clash = found
+      next = guess + stride
     } else {
       miss = guess
+      next = guess - stride
     }
+
+    stride = min(2 * stride, i128(miss))
   }
 
   :near(miss, winners_in(clash, rule.widened(too_near, size), binding, size))

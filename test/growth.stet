@@ -1,17 +1,20 @@
 // Edits large categories of items in each way, and checks that the time grows only with about the
 // square of the number of instructions. Limits are in yardsticks, so they suit any machine.
 
-import pins { Action, Instruction }
-import random
+import pins { Action, Count, Instruction, any_distance }
+import random { Rng }
 
 const item_count = 5000
 const category_size = 500
 const max_yardsticks = 40
 
+// A near instruction takes several more searches than an honored one.
+const max_yardsticks_with_leeway = 100
+
 // What an editor does to each item of a category.
 type Edit = ask(Action<Int>) | pin_every(Size) | group_by(Size) | pair_two | all(List<Edit>)
 
-data TooSlow { first: Edit, second: Edit }
+data TooSlow { first: Edit, second: Edit, leeway: Count }
 
 fn Edit.actions_for(self, at: Size, items: [Int]) -> List<Action<Int>> {
   match self {
@@ -23,10 +26,12 @@ fn Edit.actions_for(self, at: Size, items: [Int]) -> List<Action<Int>> {
   }
 }
 
-fn Edit.instructions_for(self, items: [Int]) -> List<Instruction<Int>> {
+fn Edit.instructions_for(self, items: [Int], leeway: Count) -> List<Instruction<Int>> {
   var instructions = List<Instruction<Int>>()
   for at, item in items {
-    for action in @actions_for(at, items) { instructions.push(Instruction { item, action }) }
+    for action in @actions_for(at, items) {
+      instructions.push(Instruction { item, action, leeway })
+    }
   }
 
   instructions
@@ -64,6 +69,14 @@ const crowded_pairs: List<(Edit, Edit)> = [
   (:all([to_middle, :pair_two]), to_middle),
 ]
 
+// With any leeway, nearly all of these miss, so the time goes into finding by how much.
+const near_pairs: List<(Edit, Edit)> = [
+  (:ask(:keep_in_top(10)), :ask(:keep_in_top(10))),
+  (:ask(:lower(item_count)), :ask(:lower(item_count))),
+  (:ask(:pin(item_count / 2)), :ask(:keep_out_of_top(Int.max_value()))),
+  (:pin_every(7), :ask(:lift(item_count))),
+]
+
 fn pairs_of_edits() -> List<(Edit, Edit)> {
   var pairs = roomy_edits.map(second => (Edit.pin_every(7), second))
   for at, first in roomy_edits {
@@ -83,19 +96,24 @@ fn measure_yardstick(category: [Int]) -> Duration {
   Clock.monotonic() - start
 }
 
-fn main() {
+fn check_time(first: Edit, second: Edit, leeway: Count, edit rng: Rng) {
   ranked = List.filled_by(item_count, rank => Int(rank))
-  var shuffled = copy ranked, rng = random.new(1)
-  for (first, second) in pairs_of_edits() {
-    rng.shuffle(edit shuffled)
-    instructions = first.instructions_for(shuffled.first_items(category_size))
-      + second.instructions_for(shuffled.last_items(category_size))
+  var shuffled = copy ranked
+  rng.shuffle(edit shuffled)
+  instructions = first.instructions_for(shuffled.first_items(category_size), leeway)
+    + second.instructions_for(shuffled.last_items(category_size), leeway)
 
-    limit = measure_yardstick(shuffled.first_items(category_size)) * max_yardsticks
-    start = Clock.monotonic()
-    _ = pins.arrange(ranked, instructions)
-    took = Clock.monotonic() - start
-    Console.print("{took.ms()} of {limit.ms()} ms: {first} and {second}")
-    if took > limit { fail TooSlow { first, second } }
-  }
+  yardsticks = if leeway == 0 { max_yardsticks } else { max_yardsticks_with_leeway }
+  limit = measure_yardstick(shuffled.first_items(category_size)) * yardsticks
+  start = Clock.monotonic()
+  _ = pins.arrange(ranked, instructions)
+  took = Clock.monotonic() - start
+  Console.print("{took.ms()} of {limit.ms()} ms: {first} and {second}, with leeway {leeway}")
+  if took > limit { fail TooSlow { first, second, leeway } }
+}
+
+fn main() {
+  var rng = random.new(1)
+  for (first, second) in pairs_of_edits() { check_time(first, second, 0, edit rng) }
+  for (first, second) in near_pairs { check_time(first, second, any_distance, edit rng) }
 }
