@@ -8,7 +8,7 @@ part src/proofs/pins
 import ./src/block { Block }
 import ./src/explainer { Explainer }
 import ./src/explanation
-import ./src/instruction { is_stronger, miss_of, no_list_meets }
+import ./src/instruction { binds, breaks_a_winner, is_stronger, miss_of, no_list_gets_within }
 import ./src/layout
 import ./src/order { Order }
 import ./src/proofs/seating { Seating, is_shut_out, name_only_ranks_below }
@@ -38,8 +38,7 @@ pub type Arrangement<Item: Key + Copy + Owned> {
   explainer: Explainer,
 }
   claim is_in_order(@items, @explainer.order, @ranking)
-  claim are_rules_for(@instructions, @explainer.binding, @ranking)
-  claim every rule in @explainer.binding { @outcomes.get(rule.source) is some(:honored) }
+  claim are_binding_for(@instructions, @outcomes, @explainer.binding, @ranking, @items.size)
 
 // Builds one list from the ranked items, best first, and the instructions. Taking the strongest
 // first, it gives each instruction the smallest miss within its leeway that some list allows along
@@ -78,6 +77,14 @@ pub fn arrange<Item: Key + Copy + Owned>(
   }
 
   claim if succeeds {
+    every at, each in instructions {
+      if result.outcomes[at] is :near(miss, _) {
+        1 <= miss <= each.leeway and each.miss_in(result.items, ranked) == miss
+      }
+    }
+  }
+
+  claim if succeeds {
     every below in 0..ranked.size {
       every above in 0..below {
         is_touched(ranked[above], instructions, result.outcomes)
@@ -87,27 +94,21 @@ pub fn arrange<Item: Key + Copy + Owned>(
     }
   }
 
-  // An instruction yields to at least one other, and only to stronger ones that were honored.
+  // An instruction yields to at least one other. It yields to, or is held back by, only stronger
+  // ones that are honored or near.
   claim if succeeds {
-    every at, outcome in result.outcomes {
-      if outcome is :yielded(winners) {
-        winners.size > 0 and every winner in winners {
-          is_stronger(winner, at, instructions) and result.outcomes[winner] is :honored
-        }
-      }
+    every outcome in result.outcomes {
+      if outcome is :yielded(winners) { winners.size > 0 }
     }
   }
 
-  // It yields only if no order of the items meets it along with those, and is called impossible
-  // only if no order meets it at all. So it's honored whenever it can hold with the stronger
-  // honored ones.
+  claim if succeeds { blame_only_stronger(result.outcomes, instructions) }
+
+  // No order of the items does better for it along with those, and it's called impossible only if
+  // no order at all comes within its leeway. So it gets as near as the stronger ones allow.
   claim if succeeds {
-    every at, outcome in result.outcomes {
-      match outcome {
-        :yielded(winners) => no_list_meets(at, winners, instructions, ranked)
-        :impossible => no_list_meets(at, [], instructions, ranked)
-        :honored | :near(_, _) | :absent(_) => true
-      }
+    every at in 0..instructions.size {
+      is_as_near_as_can_be(at, result.outcomes, instructions, ranked)
     }
   }
 
@@ -117,6 +118,7 @@ pub fn arrange<Item: Key + Copy + Owned>(
   ranking = Ranking<Item>.new(ranked)
   rules = ranking.rules_for(instructions)
   settlement = settle_by_priority(rules, instructions, ranked.size)
+  spec settled = settlement
 
   // A tie between explanations goes to the rule that comes first here.
   binding = settlement.binding.sorted_by(rule => rule.source)
@@ -127,6 +129,8 @@ pub fn arrange<Item: Key + Copy + Owned>(
     outcome_of(ranking.absent_items(instructions[source]), settlement.verdicts.get(source))
   })
 
+  proof outcomes_are_justified(rules, settled, outcomes, instructions, ranked, ranking)
+  proof list_bears_out(items, order, binding, outcomes, instructions, ranked, ranking)
   prove every rank, item in ranked {
     if is_named(rank, binding) { is_touched(item, instructions, outcomes) }
   }
@@ -188,6 +192,8 @@ fn settle_by_priority<Item: Owned>(
 ) -> Settlement {
   proved require are_in_source_order(rules, instructions.size)
     and name_only_ranks_below(size, rules)
+  claim result.is_for(rules, size) and result.is_justified(rules, size)
+  claim have_stronger_winners(rules, result, instructions)
 
   settle.settle(strongest_first(rules, instructions), size)
 }
@@ -215,11 +221,11 @@ fn order_for(blocks: [Block], binding: [Rule], size: Size) -> Order {
 }
 
 fn outcome_of<Item: Owned>(take absent: List<Item>, verdict: read Verdict?) -> Outcome<Item> {
-  match verdict {
-    none => :absent(absent)
-    some(:honored) => :honored
-    some(:near(miss, winners)) => :near(miss, winners)
-    some(:lost(winners)) => if winners.is_empty() { :impossible } else { :yielded(winners) }
+  if not absent.is_empty() { return :absent(absent) }
+  match verdict else panic("an instruction on ranked items has a verdict") {
+    :honored => :honored
+    :near(miss, winners) => :near(miss, winners)
+    :lost(winners) => if winners.is_empty() { :impossible } else { :yielded(winners) }
   }
 }
 
@@ -229,19 +235,25 @@ spec fn Arrangement.is_for(self, ranked: [Item], instructions: [Instruction<Item
 
 spec fn Arrangement.bears_out(self, told: Explanation<Item>) -> Bool {
   match told.reason {
-    :instructed(at, cause) => @has_honored(at, cause) and cause.item == told.item
-    :carried(at, cause) => @has_honored(at, cause) and comes_before(told.item, cause.item, @items)
-    :found_room(at, cause) => @has_honored(at, cause) and cause.action == :after(told.item)
-    :unmoved => told.place == told.ranked_place
-    :pushed_down(items) => told.place > told.ranked_place
+    :instructed(at, cause) => @binds(at, cause, told.miss) and cause.item == told.item
+    :carried(at, cause) =>
+      @binds(at, cause, told.miss) and comes_before(told.item, cause.item, @items)
+    :found_room(at, cause) => @binds(at, cause, told.miss) and cause.action == :after(told.item)
+    :unmoved => told.miss == 0 and told.place == told.ranked_place
+    :pushed_down(items) => told.miss == 0
+      and told.place > told.ranked_place
       and every other: Item { items.has(other) == @has_passed(other, told.item) }
-    :moved_up(items) => told.place < told.ranked_place
+    :moved_up(items) => told.miss == 0
+      and told.place < told.ranked_place
       and every other: Item { items.has(other) == @has_passed(told.item, other) }
   }
 }
 
-spec fn Arrangement.has_honored(self, at: Size, cause: Instruction<Item>) -> Bool {
-  @instructions.get(at) == cause and @outcomes.get(at) is some(:honored)
+spec fn Arrangement.binds(self, at: Size, cause: Instruction<Item>, miss: Count) -> Bool {
+  @instructions.get(at) == cause
+    and @outcomes.get(at) is some(outcome)
+    and binds(outcome)
+    and miss_of(outcome) == miss
 }
 
 spec fn Arrangement.has_passed(self, item: Item, other: Item) -> Bool {
@@ -251,13 +263,46 @@ spec fn Arrangement.has_passed(self, item: Item, other: Item) -> Bool {
     and comes_before(item, other, @items)
 }
 
-// Whether an honored instruction names the item.
+spec fn blame_only_stronger<Item: Owned>(
+  outcomes: [Outcome<Item>],
+  instructions: [Instruction<Item>],
+) -> Bool {
+  every at, outcome in outcomes {
+    if outcome is :yielded(winners) | :near(_, winners) {
+      every winner in winners {
+        is_stronger(winner, at, instructions) and outcomes.get(winner) is some(own) and binds(own)
+      }
+    }
+  }
+}
+
+spec fn is_as_near_as_can_be<Item: Owned + Equal>(
+  at: Int,
+  outcomes: [Outcome<Item>],
+  instructions: [Instruction<Item>],
+  ranked: [Item],
+) -> Bool {
+  asked = instructions.get(at) else return false
+  outcome = outcomes.get(at) else return false
+  match outcome {
+    :near(miss, winners) =>
+      no_list_gets_within(miss - 1, at, winners, outcomes, instructions, ranked)
+    :yielded(winners) =>
+      no_list_gets_within(asked.leeway, at, winners, outcomes, instructions, ranked)
+    :impossible => no_list_gets_within(asked.leeway, at, [], outcomes, instructions, ranked)
+    :honored | :absent(_) => true
+  }
+}
+
+// Whether an honored or near instruction names the item.
 spec fn is_touched<Item: Owned + Equal>(
   item: Item,
   instructions: [Instruction<Item>],
   outcomes: [Outcome<Item>],
 ) -> Bool {
-  any at, each in instructions { outcomes.get(at) is some(:honored) and each.names(item) }
+  any at, each in instructions {
+    outcomes.get(at) is some(outcome) and binds(outcome) and each.names(item)
+  }
 }
 
 spec fn comes_before<Item: Owned + Equal>(first: Item, second: Item, list: [Item]) -> Bool {

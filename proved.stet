@@ -1,11 +1,11 @@
 // What the spec promises about pins, in terms of the final list. These follow from the claims of
 // `arrange`, and would stop doing so if those let it refuse a pin without good cause.
 
-import ./pins { Arrangement, Instruction, Place }
-import ./src/instruction { is_stronger, no_list_meets }
+import ./pins { Arrangement, Instruction, Outcome, Place }
+import ./src/instruction { binds, breaks_a_winner, is_stronger, no_list_gets_within }
 
-// A pinned item gets its place, unless a stronger honored instruction names it, or names the item
-// that got the place.
+// A pinned item gets its place, unless a stronger honored or near instruction names it, or names
+// the item that got the place.
 pub proof fn pin_loses_only_to_stronger(
   ranked: [Text],
   instructions: [Instruction<Text>],
@@ -21,12 +21,12 @@ pub proof fn pin_loses_only_to_stronger(
   claim if pins.arrange(ranked, instructions) returns arranged {
     arranged.items[place - 1] == pinned or any other, rival in instructions {
       is_stronger(other, at, instructions)
-        and arranged.outcomes[other] is :honored
+        and binds(arranged.outcomes[other])
         and (rival.names(pinned) or rival.names(arranged.items[place - 1]))
     }
   }
 
-  // Otherwise swapping those two items would meet the pin along with all that it yielded to.
+  // Otherwise swapping those two items would meet the pin along with all that held it back.
   if pins.arrange(ranked, instructions) returns arranged {
     prove arranged.items.size == ranked.size and arranged.items.all_distinct(item => item)
     prove arranged.items.has(pinned)
@@ -35,10 +35,13 @@ pub proof fn pin_loses_only_to_stronger(
     swapped = arranged.items.swapped(now, place - 1)
     prove is_permutation(swapped, ranked)
     prove instructions[at].is_true_of(swapped, ranked)
-    if arranged.outcomes[at] is :yielded(winners) {
-      list_breaks_a_winner(swapped, at, winners, instructions, ranked)
+    leeway = instructions[at].leeway
+    if arranged.outcomes[at] is :near(miss, winners) {
+      list_breaks_a_winner(swapped, miss - 1, at, winners, arranged.outcomes, instructions, ranked)
+    } else if arranged.outcomes[at] is :yielded(winners) {
+      list_breaks_a_winner(swapped, leeway, at, winners, arranged.outcomes, instructions, ranked)
     } else if arranged.outcomes[at] is :impossible {
-      list_breaks_a_winner(swapped, at, [], instructions, ranked)
+      list_breaks_a_winner(swapped, leeway, at, [], arranged.outcomes, instructions, ranked)
     } else {
       prove arranged.outcomes[at] is :honored
       prove arranged.items[place - 1] == pinned
@@ -46,8 +49,8 @@ pub proof fn pin_loses_only_to_stronger(
   }
 }
 
-// Of two pins for one place, the lower priority is honored only if a third honored instruction,
-// whose priority is at least the higher one's, names one of their items.
+// Of two pins for one place, the lower priority is honored only if a third honored or near
+// instruction, whose priority is at least the higher one's, names one of their items.
 pub proof fn higher_priority_pin_wins(
   ranked: [Text],
   instructions: [Instruction<Text>],
@@ -63,7 +66,7 @@ pub proof fn higher_priority_pin_wins(
       and arranged.outcomes[low] is :honored {
     any other, rival in instructions {
       rival.priority >= instructions[high].priority
-        and arranged.outcomes[other] is :honored
+        and binds(arranged.outcomes[other])
         and other != high
         and (rival.names(instructions[high].item) or rival.names(instructions[low].item))
     }
@@ -76,15 +79,18 @@ pub proof fn higher_priority_pin_wins(
 
 proof fn list_breaks_a_winner(
   list: [Text],
+  miss: Int,
   loser: Size,
   winners: [Size],
+  outcomes: [Outcome<Text>],
   instructions: [Instruction<Text>],
   ranked: [Text],
 ) {
-  require no_list_meets(loser, winners, instructions, ranked), is_permutation(list, ranked)
+  require no_list_gets_within(miss, loser, winners, outcomes, instructions, ranked),
+    is_permutation(list, ranked)
   require list.size <= Size.max_items(),
-    loser < instructions.size and instructions[loser].is_true_of(list, ranked)
-  claim any at, each in instructions { winners.has(at) and not each.is_true_of(list, ranked) }
+    loser < instructions.size and instructions[loser].is_within(miss, list, ranked)
+  claim breaks_a_winner(list, winners, outcomes, instructions, ranked)
 }
 
 proof fn swap_moves_only_two(list: [Text], one: Size, other: Size, ranked: [Text]) {
@@ -93,8 +99,9 @@ proof fn swap_moves_only_two(list: [Text], one: Size, other: Size, ranked: [Text
   spec swapped = list.swapped(one, other)
   claim is_permutation(swapped, list), swapped.find(list[one]) == other
   claim every each: Instruction<Text> {
-    if each.is_true_of(list, ranked) {
-      each.names(list[one]) or each.names(list[other]) or each.is_true_of(swapped, ranked)
+    if not each.names(list[one]) and not each.names(list[other]) {
+      (if each.is_true_of(list, ranked) { each.is_true_of(swapped, ranked) } else { true })
+        and each.miss_in(swapped, ranked) == each.miss_in(list, ranked)
     }
   }
 }

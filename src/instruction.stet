@@ -111,6 +111,32 @@ pub spec fn Instruction.is_true_of<Item: Owned + Equal>(
   ranked.find(@item) is some(was) and list.find(@item) is some(now) and @is_true_at(list, was, now)
 }
 
+// The distance from its item's place in the list to the nearest place that it asks for. It's none
+// for `:after`, which asks for no place.
+pub spec fn Instruction.miss_in<Item: Owned + Equal>(self, list: [Item], ranked: [Item]) -> Int? {
+  was = try ranked.find(@item)
+  now = try list.find(@item)
+  match @action {
+    :pin(place) => max(now + 1 - place, place - now - 1)
+    :lift(count) => max(now - max(was - count, 0), 0)
+    :lower(count) => max(min(was + count, list.size - 1) - now, 0)
+    :keep_in_top(count) => max(now + 1 - count, 0)
+    :keep_out_of_top(count) => max(count - now, 0)
+    :after(_) => none
+  }
+}
+
+pub spec fn Instruction.is_within<Item: Owned + Equal>(
+  self,
+  miss: Int,
+  list: [Item],
+  ranked: [Item],
+) -> Bool {
+  @is_true_of(list, ranked) or (@miss_in(list, ranked) is some(actual) and actual <= miss)
+}
+
+pub spec fn binds<Item: Owned>(outcome: Outcome<Item>) -> Bool { outcome is :honored | :near(_, _) }
+
 // Compares the instructions at two indexes.
 pub spec fn is_stronger<Item: Owned>(
   one: Int,
@@ -122,19 +148,35 @@ pub spec fn is_stronger<Item: Owned>(
     and (a.priority > b.priority or (a.priority == b.priority and one < other))
 }
 
-// Whether every order of the items breaks the instruction at index `loser`, or one of the winners.
-pub spec fn no_list_meets<Item: Owned + Equal>(
+// Whether no order of the items brings the instruction at index `loser` within `miss`, and keeps
+// each of the winners within the miss that its outcome gives.
+pub spec fn no_list_gets_within<Item: Owned + Equal>(
+  miss: Int,
   loser: Int,
   winners: [Size],
+  outcomes: [Outcome<Item>],
   instructions: [Instruction<Item>],
   ranked: [Item],
 ) -> Bool {
   opaque
   every list: List<Item> {
     if is_permutation(list, ranked) {
-      any at, each in instructions {
-        (at == loser or winners.has(at)) and not each.is_true_of(list, ranked)
-      }
+      (instructions.get(loser) is some(own) and not own.is_within(miss, list, ranked))
+        or breaks_a_winner(list, winners, outcomes, instructions, ranked)
     }
+  }
+}
+
+pub spec fn breaks_a_winner<Item: Owned + Equal>(
+  list: [Item],
+  winners: [Size],
+  outcomes: [Outcome<Item>],
+  instructions: [Instruction<Item>],
+  ranked: [Item],
+) -> Bool {
+  any at, each in instructions {
+    winners.has(at)
+      and outcomes.get(at) is some(outcome)
+      and not each.is_within(miss_of(outcome), list, ranked)
   }
 }

@@ -7,7 +7,7 @@ import ./block { Block, Clash, block_is_seated_whole, share_no_item }
 import ./instruction { Count }
 import ./packing { Piece }
 import ./proofs/fit { Packing, cannot_fit }
-import ./proofs/seating { Seating, is_clash, is_shut_out, name_only_ranks_below }
+import ./proofs/seating { Seating, is_clash, is_shut_out, name_only_ranks_below, still_shut_out }
 import ./rule { Demand, Rule }
 
 // The lists hold a rule's winners: the sources of the rules that keep it from a smaller miss, or
@@ -15,7 +15,7 @@ import ./rule { Demand, Rule }
 pub type Verdict = honored | near(Count, List<Size>) | lost(List<Size>)
 
 // Returns none if the rule has no effect.
-fn Verdict.miss(self) -> Count? {
+pub fn Verdict.miss(self) -> Count? {
   match self {
     :honored => 0
     :near(miss, _) => miss
@@ -34,16 +34,24 @@ pub data Settlement {
 // list of `size` items allows along with those that bind so far.
 pub fn settle(rules: [Rule], size: Size) -> Settlement {
   proved require rules.all_distinct(rule => rule.source) and name_only_ranks_below(size, rules)
+  claim result.is_for(rules, size) and result.blames_earlier_winners(rules)
+  claim result.is_justified(rules, size)
 
   var verdicts = Map<Size, Verdict>(), binding = List<Rule>()
 
   // In a bulk edit, each rule misses by about as much as the last one that asked for the same.
   var last_misses = Map<Demand, Count>()
-  for rule in rules {
+  for at, rule in rules {
+    invariant Settlement { verdicts, binding }.is_for(rules[..at], size)
+    invariant Settlement { verdicts, binding }.blames_earlier_winners(rules[..at])
+    invariant Settlement { verdicts, binding }.is_justified(rules[..at], size)
+
     verdict = judge(rule, binding, size, last_misses.get(rule.demand) else 1)
     if verdict is :near(miss, _) { last_misses[rule.demand] = miss }
+    spec stronger = binding
     if verdict.miss() is some(miss) { binding.push(rule.widened(miss, size)) }
     verdicts[rule.source] = verdict
+    proof still_justified(verdicts, rules[..at + 1], stronger, binding, size)
   }
 
   Settlement { verdicts, binding }
@@ -52,6 +60,10 @@ pub fn settle(rules: [Rule], size: Size) -> Settlement {
 // `likely_miss` only decides how many searches this takes.
 fn judge(rule: Rule, binding: [Rule], size: Size, likely_miss: Count) -> Verdict {
   proved require name_only_ranks_below(size, binding + [rule])
+  claim result.is_justified(rule, binding, size)
+  claim every source in result.winners() {
+    any winner in binding { winner.source == source }
+  }
 
   :clashes(in_full) = try_together(rule, binding, size) else return :honored
   if rule.leeway == 0 { return :lost(winners_in(in_full, rule, binding, size)) }
@@ -66,6 +78,9 @@ fn judge(rule: Rule, binding: [Rule], size: Size, likely_miss: Count) -> Verdict
   var miss = rule.leeway, too_near: Count = 0, clash = in_full
   var next = i128(min(likely_miss, miss - 1)), stride: i128 = 1
   while miss - too_near > 1 {
+    invariant too_near < miss <= rule.leeway
+    invariant is_clash(clash.ranks, binding + [rule.widened(too_near, size)], size)
+
     guess: Count = if too_near < next < miss { Int(next) } else { too_near + (miss - too_near) / 2 }
     if try_together(rule.widened(guess, size), binding, size) is :clashes(found) {
       too_near = guess
@@ -85,8 +100,16 @@ fn judge(rule: Rule, binding: [Rule], size: Size, likely_miss: Count) -> Verdict
 fn winners_in(clash: Clash, loser: Rule, binding: [Rule], size: Size) -> List<Size> {
   proved require name_only_ranks_below(size, binding + [loser])
   proved require is_clash(clash.ranks, binding + [loser], size)
+  claim is_shut_out(loser, result, binding, size)
+  claim every source in result {
+    any rule in binding { rule.source == source }
+  }
 
-  winners_over(loser, suspects_in(clash, loser, binding, size), size)
+  suspects = suspects_in(clash, loser, binding, size)
+  spec involved = suspects
+  winners = winners_over(loser, suspects, size)
+  proof still_shut_out(loser, winners, involved, binding, size)
+  winners
 }
 
 // Returns some binding rules that are enough to shut the loser out.
@@ -112,7 +135,7 @@ fn suspects_in(clash: Clash, loser: Rule, binding: [Rule], size: Size) -> List<R
 fn winners_over(loser: Rule, take suspects: List<Rule>, size: Size) -> List<Size> {
   proved require name_only_ranks_below(size, suspects + [loser])
   proved require cannot_all_hold(suspects + [loser], size)
-  claim is_shut_out(loser.source, result, old suspects + [loser], size)
+  claim is_shut_out(loser, result, old suspects, size)
   claim every source in result {
     any rule in old suspects { rule.source == source }
   }
@@ -171,4 +194,52 @@ fn try_together(newcomer: Rule, others: [Rule], size: Size) -> Trial {
 fn involved_in(clash: Clash, rules: [Rule]) -> List<Rule> {
   ranks = Set.of(clash.ranks)
   rules.filter(rule => ranks.has(rule.rank))
+}
+
+pub spec fn Verdict.winners(self) -> [Size] {
+  match self {
+    :honored => []
+    :near(_, winners) | :lost(winners) => winners
+  }
+}
+
+// Whether no list could do better for the rule, and keep the winners among the binding rules.
+pub spec fn Verdict.is_justified(self, rule: Rule, binding: [Rule], size: Size) -> Bool {
+  match self {
+    :honored => true
+    :near(miss, winners) =>
+      1 <= miss <= rule.leeway and is_shut_out(rule.widened(miss - 1, size), winners, binding, size)
+    :lost(winners) => is_shut_out(rule.widened(rule.leeway, size), winners, binding, size)
+  }
+}
+
+pub spec fn Settlement.is_justified(self, rules: [Rule], size: Size) -> Bool {
+  every rule in rules {
+    @verdicts.get(rule.source) is some(verdict) and verdict.is_justified(rule, @binding, size)
+  }
+}
+
+pub spec fn Settlement.miss_of(self, source: Size) -> Count? {
+  if @verdicts.get(source) is some(verdict) { verdict.miss() } else { none }
+}
+
+// Whether the binding rules are just those of these that weren't lost, each widened by its miss.
+pub spec fn Settlement.is_for(self, rules: [Rule], size: Size) -> Bool {
+  (every rule in rules {
+    if @miss_of(rule.source) is some(miss) { @binding.has(rule.widened(miss, size)) }
+  })
+    and every kept in @binding {
+      any rule in rules {
+        @miss_of(rule.source) is some(miss) and kept == rule.widened(miss, size)
+      }
+    }
+}
+
+// Whether each rule's winners come before it, and weren't lost themselves.
+pub spec fn Settlement.blames_earlier_winners(self, rules: [Rule]) -> Bool {
+  every at, loser in rules {
+    @verdicts.get(loser.source) is some(verdict) and every winner in verdict.winners() {
+      @miss_of(winner) is not none and any earlier in 0..at { rules[earlier].source == winner }
+    }
+  }
 }

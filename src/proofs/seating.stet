@@ -40,23 +40,19 @@ pub spec fn is_clash(ranks: [Size], rules: [Rule], size: Int) -> Bool {
   }
 }
 
-// Whether it breaks the rule from the loser's source, or one from a winner's.
-pub spec fn Seating.breaks_one(self, loser: Size, winners: [Size], rules: [Rule]) -> Bool {
-  any rule in rules {
-    (rule.source == loser or winners.has(rule.source)) and not @meets(rule)
-  }
-}
-
-// Whether no list of `size` items meets the loser's rule along with the winners'.
-pub spec fn is_shut_out(loser: Size, winners: [Size], rules: [Rule], size: Int) -> Bool {
+// Whether no list of `size` items meets the loser along with those of the rules whose sources are
+// among the winners.
+pub spec fn is_shut_out(loser: Rule, winners: [Size], rules: [Rule], size: Int) -> Bool {
   opaque
   every seating: Seating {
-    if seating.is_list_of(size) { seating.breaks_one(loser, winners, rules) }
+    if seating.is_list_of(size) and seating.meets(loser) {
+      any rule in rules { winners.has(rule.source) and not seating.meets(rule) }
+    }
   }
 }
 
 pub proof fn still_shut_out(
-  loser: Size,
+  loser: Rule,
   winners: [Size],
   some_rules: [Rule],
   rules: [Rule],

@@ -69,3 +69,28 @@ proof fn involved_rules_cannot_hold(ranks: [Size], rules: [Rule], kept: [Rule], 
 
   claim cannot_all_hold(kept, size)
 }
+
+proof fn still_justified(
+  verdicts: Map<Size, Verdict>,
+  rules: [Rule],
+  some_binding: [Rule],
+  binding: [Rule],
+  size: Size,
+) {
+  require every rule in rules {
+    verdicts.get(rule.source) is some(verdict) and verdict.is_justified(rule, some_binding, size)
+  }
+
+  require every rule in some_binding { binding.has(rule) }
+  claim every rule in rules {
+    verdicts.get(rule.source) is some(verdict) and verdict.is_justified(rule, binding, size)
+  } by {
+    match verdicts.get(rule.source) {
+      some(:near(miss, winners)) =>
+        still_shut_out(rule.widened(miss - 1, size), winners, some_binding, binding, size)
+      some(:lost(winners)) =>
+        still_shut_out(rule.widened(rule.leeway, size), winners, some_binding, binding, size)
+      else => {}
+    }
+  }
+}
