@@ -263,7 +263,7 @@ spec fn Arrangement.has_passed(self, item: Item, other: Item) -> Bool {
     and comes_before(item, other, @items)
 }
 
-spec fn blame_only_stronger<Item: Owned>(
+pub spec fn blame_only_stronger<Item: Owned>(
   outcomes: [Outcome<Item>],
   instructions: [Instruction<Item>],
 ) -> Bool {
@@ -276,7 +276,7 @@ spec fn blame_only_stronger<Item: Owned>(
   }
 }
 
-spec fn is_as_near_as_can_be<Item: Owned + Equal>(
+pub spec fn is_as_near_as_can_be<Item: Owned + Equal>(
   at: Int,
   outcomes: [Outcome<Item>],
   instructions: [Instruction<Item>],

@@ -1,8 +1,10 @@
-// What the spec promises about pins, in terms of the final list. These follow from the claims of
-// `arrange`, and would stop doing so if those let it refuse a pin without good cause.
+// What's promised about pins and priorities. These follow from the claims of `arrange`, and would
+// stop doing so if those let it refuse an instruction without good cause.
+
+part src/proofs/proved
 
 import ./pins { Arrangement, Instruction, Outcome, Place }
-import ./src/instruction { binds, breaks_a_winner, is_stronger, no_list_gets_within }
+import ./src/instruction { binds, breaks_a_winner, is_stronger, miss_of, no_list_gets_within }
 
 // A pinned item gets its place, unless a stronger honored or near instruction names it, or names
 // the item that got the place.
@@ -75,6 +77,49 @@ pub proof fn higher_priority_pin_wins(
   if instructions[high].action is :pin(place) and place <= ranked.size {
     pin_loses_only_to_stronger(ranked, instructions, high, place)
   }
+}
+
+// Adding, removing or changing weaker instructions doesn't change whether this one is honored or
+// near, or its miss. The claim leaves out a change that gives it or a stronger one another index.
+pub proof fn weaker_instructions_change_nothing(
+  ranked: [Text],
+  instructions: [Instruction<Text>],
+  changed: [Instruction<Text>],
+  at: Size,
+) {
+  require differ_only_in_weaker(at, instructions, changed)
+  claim if pins.arrange(ranked, instructions) returns one
+      and pins.arrange(ranked, changed) returns other {
+    have_same_effect(one.outcomes[at], other.outcomes[at])
+  }
+
+  if pins.arrange(ranked, instructions) returns one
+      and pins.arrange(ranked, changed) returns other {
+    first = Call { instructions, items: one.items, outcomes: one.outcomes }
+    second = Call { instructions: changed, items: other.items, outcomes: other.outcomes }
+    prove first.is_settled(ranked)
+    prove second.is_settled(ranked)
+    calls_agree(at, first, second, ranked)
+  }
+}
+
+// Whether both lists have the same instruction at this index, and wherever either has a stronger.
+pub spec fn differ_only_in_weaker(
+  at: Int,
+  one: [Instruction<Text>],
+  other: [Instruction<Text>],
+) -> Bool {
+  0 <= at < one.size and at < other.size and one[at] == other[at] and every index: Int {
+    if is_stronger(index, at, one) or is_stronger(index, at, other) {
+      0 <= index < one.size and index < other.size and one[index] == other[index]
+    }
+  }
+}
+
+pub spec fn have_same_effect(one: Outcome<Text>, other: Outcome<Text>) -> Bool {
+  (one is :honored) == (other is :honored)
+    and binds(one) == binds(other)
+    and miss_of(one) == miss_of(other)
 }
 
 proof fn list_breaks_a_winner(
