@@ -97,8 +97,6 @@ pub proof fn weaker_instructions_change_nothing(
       and pins.arrange(ranked, changed) returns other {
     first = Call { instructions, items: one.items, outcomes: one.outcomes }
     second = Call { instructions: changed, items: other.items, outcomes: other.outcomes }
-    prove first.is_settled(ranked)
-    prove second.is_settled(ranked)
     calls_agree(at, first, second, ranked)
   }
 }

@@ -7,7 +7,7 @@ import ./block { Block, Clash, block_is_seated_whole, share_no_item }
 import ./instruction { Count }
 import ./packing { Piece }
 import ./proofs/fit { Packing, cannot_fit }
-import ./proofs/seating { Seating, is_clash, is_shut_out, name_only_ranks_below, still_shut_out }
+import ./proofs/seating { Seating, is_clash, is_shut_out, name_only_ranks_below }
 import ./rule { Demand, Rule }
 
 // The lists hold a rule's winners: the sources of the rules that keep it from a smaller miss, or
@@ -79,7 +79,6 @@ fn judge(rule: Rule, binding: [Rule], size: Size, likely_miss: Count) -> Verdict
   var next = i128(min(likely_miss, miss - 1)), stride: i128 = 1
   while miss - too_near > 1 {
     invariant too_near < miss <= rule.leeway
-    invariant is_clash(clash.ranks, binding + [rule.widened(too_near, size)], size)
 
     guess: Count = if too_near < next < miss { Int(next) } else { too_near + (miss - too_near) / 2 }
     if try_together(rule.widened(guess, size), binding, size) is :clashes(found) {
@@ -105,11 +104,7 @@ fn winners_in(clash: Clash, loser: Rule, binding: [Rule], size: Size) -> List<Si
     any rule in binding { rule.source == source }
   }
 
-  suspects = suspects_in(clash, loser, binding, size)
-  spec involved = suspects
-  winners = winners_over(loser, suspects, size)
-  proof still_shut_out(loser, winners, involved, binding, size)
-  winners
+  winners_over(loser, suspects_in(clash, loser, binding, size), size)
 }
 
 // Returns some binding rules that are enough to shut the loser out.

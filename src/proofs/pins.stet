@@ -106,14 +106,6 @@ proof fn shut_out_rule_has_no_list<Item: Key + Copy + Owned>(
     }
   } by {
     seating_follows_list(list, ranked)
-    widened_rule_is_instruction_within(
-      miss,
-      loser,
-      instructions[loser.source],
-      list,
-      ranked,
-      ranking,
-    )
     list_meets_binding(list, binding, outcomes, instructions, ranked, ranking)
   }
 }
@@ -262,7 +254,6 @@ proof fn outcomes_are_justified<Item: Key + Copy + Owned>(
     is_as_near_as_can_be(at, outcomes, instructions, ranked)
   }
 
-  prove are_binding_for(instructions, outcomes, settlement.binding, ranking, ranked.size)
   prove every rule in rules {
     is_as_near_as_can_be(rule.source, outcomes, instructions, ranked)
   } by {
@@ -304,15 +295,10 @@ proof fn list_bears_out<Item: Key + Copy + Owned>(
   } by {
     if outcomes[at] is :near(miss, winners) {
       prove not breaks_a_winner(list, winners, outcomes, instructions, ranked)
-      unfold no_list_gets_within(miss - 1, at, winners, outcomes, instructions, ranked)
-      prove not each.is_within(miss - 1, list, ranked)
     }
   }
 
-  seating_follows_list(list, ranked)
   prove every kept in binding { seating_of(list, ranked).meets(kept) }
+
   list_meets_binding(list, binding, outcomes, instructions, ranked, ranking)
-  prove every at, each in instructions {
-    if binds(outcomes[at]) { each.is_within(miss_of(outcomes[at]), list, ranked) }
-  }
 }

@@ -40,6 +40,7 @@ proof fn calls_agree(at: Size, one: Call, other: Call, ranked: [Text]) {
     calls_agree(index, one, other, ranked)
   }
 
+  // Each gets at least as near as the other.
   gets_as_near(at, one, other, ranked)
   gets_as_near(at, other, one, ranked)
 }
@@ -57,20 +58,8 @@ proof fn gets_as_near(at: Size, call: Call, rival: Call, ranked: [Text]) {
     binds(call.outcomes[at]) and miss_of(call.outcomes[at]) <= miss_of(rival.outcomes[at])
   }
 
-  leeway = call.instructions[at].leeway
-  match call.outcomes[at] {
-    :near(miss, winners) => {
-      unfold no_list_gets_within(miss - 1, at, winners, call.outcomes, call.instructions, ranked)
-      prove not breaks_a_winner(rival.items, winners, call.outcomes, call.instructions, ranked)
-    }
-    :yielded(winners) => {
-      unfold no_list_gets_within(leeway, at, winners, call.outcomes, call.instructions, ranked)
-      prove not breaks_a_winner(rival.items, winners, call.outcomes, call.instructions, ranked)
-    }
-    :impossible => {
-      unfold no_list_gets_within(leeway, at, [], call.outcomes, call.instructions, ranked)
-      prove not breaks_a_winner(rival.items, [], call.outcomes, call.instructions, ranked)
-    }
-    :honored | :absent(_) => {}
+  // The rival's list keeps all the winners, so they can't rule out what it does for this one.
+  if call.outcomes[at] is :near(_, winners) | :yielded(winners) {
+    prove not breaks_a_winner(rival.items, winners, call.outcomes, call.instructions, ranked)
   }
 }

@@ -50,15 +50,3 @@ pub spec fn is_shut_out(loser: Rule, winners: [Size], rules: [Rule], size: Int) 
     }
   }
 }
-
-pub proof fn still_shut_out(
-  loser: Rule,
-  winners: [Size],
-  some_rules: [Rule],
-  rules: [Rule],
-  size: Int,
-) {
-  require is_shut_out(loser, winners, some_rules, size),
-    every rule in some_rules { rules.has(rule) }
-  claim is_shut_out(loser, winners, rules, size)
-}

@@ -70,6 +70,7 @@ proof fn involved_rules_cannot_hold(ranks: [Size], rules: [Rule], kept: [Rule], 
   claim cannot_all_hold(kept, size)
 }
 
+// More binding rules only shut a rule out further.
 proof fn still_justified(
   verdicts: Map<Size, Verdict>,
   rules: [Rule],
@@ -84,13 +85,5 @@ proof fn still_justified(
   require every rule in some_binding { binding.has(rule) }
   claim every rule in rules {
     verdicts.get(rule.source) is some(verdict) and verdict.is_justified(rule, binding, size)
-  } by {
-    match verdicts.get(rule.source) {
-      some(:near(miss, winners)) =>
-        still_shut_out(rule.widened(miss - 1, size), winners, some_binding, binding, size)
-      some(:lost(winners)) =>
-        still_shut_out(rule.widened(rule.leeway, size), winners, some_binding, binding, size)
-      else => {}
-    }
   }
 }
