@@ -50,7 +50,8 @@ Places count from 1.
 
 A higher priority is stronger, and of two equal ones the earlier instruction is. Taking the
 strongest first, `arrange` honors each instruction that *some* list can meet along with those
-honored so far. So a lifted item goes one place higher if that lets a weaker pin hold too.
+that bind so far, which are the honored and near ones. So a lifted item goes one place higher if
+that lets a weaker pin hold too.
 
 It then fills the list from the top, giving each place to the best-ranked item that can have it. An
 item that follows another goes to its leader, and a pin on either moves both.
@@ -60,16 +61,49 @@ item that follows another goes to its leader, and a pin on either moves both.
 | Outcome | Meaning |
 |-|-|
 | `:honored` | It's true of the final list. |
-| `:yielded(indexes)` | It can't hold along with these stronger, honored instructions. Each of them is part of the collision, though it may have other collisions too. |
+| `:near(miss, indexes)` | It missed by this many places, which its leeway allows. These stronger, binding instructions rule out a smaller miss, and it takes each of them. There are none if no list at all gets nearer. |
+| `:yielded(indexes)` | It can't come within its leeway along with these stronger, binding instructions. Each of them is part of the collision, though it may have other collisions too. |
 | `:absent(items)` | It names these items, which aren't in the ranking. |
-| `:impossible` | No list of these items meets it, as with a pin past the end. |
+| `:impossible` | No list of these items comes within its leeway, as with a pin past the end that has none. |
 
-Only an honored instruction has any effect. For a second choice, add a weaker instruction.
+Only an honored or near instruction has any effect. An outcome lists its indexes strongest first.
+
+## Leeway
+
+An instruction is all or nothing unless you give it a `leeway`, which is the most places by which it
+may miss. `pins.any_distance` allows any miss.
+
+```stet
+result = pins.arrange(ranked, [
+  Instruction { item: "kettle", action: :pin(1), priority: 9 },
+  Instruction { item: "teapot", action: :lift(5), leeway: pins.any_distance },
+  Instruction { item: "whisk", action: :pin(2), leeway: 1 },
+])
+```
+
+```text
+kettle, teapot, whisk, toaster, blender
+instruction 0: honored
+instruction 1: missed by 1, held back by instruction 0
+instruction 2: missed by 1, held back by instruction 0 and instruction 1
+```
+
+- **The miss** is the distance from the item's place to the nearest one that the instruction asks
+  for. A lift or a lowering asks for no more than the top or the bottom. The others count places
+  beyond the list, so the last of eight items misses `:keep_out_of_top(10)` by 3, and the first
+  misses `:keep_in_top(0)` by 1.
+- An instruction that can't hold in full takes the smallest miss that the stronger ones allow. If
+  that's within its leeway it's near, and otherwise it changes nothing.
+- A near instruction acts as an honored one would that allowed every place within its miss. So it
+  moves its item's group, and weaker instructions may yield to it. The filling of the list decides
+  whether a near pin lands above or below its place.
+- `:after` ignores its leeway.
 
 ## Explanations
 
 `result.explain(item)` gives the item's `ranked_place`, its `place` and a `reason`, and its
-`describe()` puts them in words.
+`describe()` puts them in words. If the reason names a near instruction, the explanation's `miss` is
+that instruction's, as in "3. whisk (was 4): pinned at 2, but missed by 1". Otherwise it's 0.
 
 | Reason | Meaning |
 |-|-|
@@ -86,6 +120,10 @@ An honored instruction counts as putting an item, or its group, where it is if a
 - It stops the item from trading places with an item or group that it's out of ranked order with,
   and whose own instructions allow the trade.
 
+A near instruction is judged by the same tests, applied to the places within its miss. They look
+only at the final list, so they don't always tell whether the item would move without the
+instruction. NOTES.md has examples.
+
 ## Speed
 
 | Items | Random instructions | Time |
@@ -97,6 +135,16 @@ An honored instruction counts as putting an item, or its group, where it is if a
 Unless groups compete for places, the time grows with about the square of the number of
 instructions. Keeping 3,000 items out of the top ten takes a second, and asking for 2,000 in the top
 thousand takes half of one.
+
+A near instruction takes a few more searches, and its outcome can name every stronger one. With any
+leeway, among 10,000 items:
+
+| Instructions | Time |
+|-|-|
+| 1,000 sent to the bottom | 1 s |
+| 2,000 asked for in the top hundred | 3 s |
+| 2,000 pinned at random in the top thousand | 11 s |
+| 2,000 asked for in the top hundred, ten of which have a follower | 40 s |
 
 Fitting groups between pins is bin packing, and the package searches for the exact answer, so its
 worst case is exponential. That takes a few dozen kept-together groups competing for the same
@@ -119,36 +167,42 @@ call `arrange` inside `tasks.isolated` with a CPU limit.
   the same item.
 - Every instruction gets one outcome, which is `:absent` exactly when it names an item that isn't in
   the ranking. It then lists just those items.
-- An instruction yields only to stronger ones that were honored, and only if no order of the items
-  meets it along with them. It's `:impossible` only if no order meets it at all.
-- So a pin on a ranked item, for a place in the list, gets that place unless a stronger honored
-  instruction names that item or the one that got the place. Of two such pins for one place, on
-  different items, the lower priority is honored only if a third honored instruction names one of
-  their items, with at least the higher one's priority.
+- An instruction yields to, or is held back by, only stronger ones that are honored or near.
+- It yields only if no order of the items comes within its leeway and keeps those, each within its
+  miss. It's `:impossible` only if no order at all comes within its leeway.
+- A near instruction's item is exactly its miss away, which is at least 1 and within its leeway. No
+  order gets it nearer and keeps those that hold it back, each within its miss.
+- Adding, removing or changing weaker instructions doesn't change whether one is honored or near, or
+  its miss. That's proved where it and the stronger ones keep their indexes.
+- A pin on a ranked item, for a place in the list, gets that place unless a stronger honored or
+  near instruction names that item or the one that got the place. Of two such pins for one place, on
+  different items, the lower priority is honored only if a third honored or near instruction names
+  one of their items, with at least the higher one's priority.
 - Every item in the list has an explanation, with its true places, and no other item has one.
-- An explanation names only an honored instruction. That's on the item itself for `:instructed`, is
-  on an item below it for `:carried`, and puts another directly after it for `:found_room`.
+- An explanation names only an honored or near instruction, and gives its miss. That's on the item
+  itself for `:instructed`, is on an item below it for `:carried`, and puts another directly after
+  it for `:found_room`.
 - An item that's `:unmoved` is where it was ranked. One that's `:pushed_down` or `:moved_up` went
   that way, and is told of exactly the items that passed it, or that it passed.
 
 **Checked on every call.** The code that fills the list isn't proved. Its list is checked before
-it's returned, and one that passes is proved to keep these promises, which the lines above on pins
-and explanations rely on. One that didn't pass would be a panic.
+it's returned, and one that passes is proved to keep these promises, which the lines above on
+misses, pins and explanations rely on. One that didn't pass would be a panic.
 - The result holds exactly the input items.
-- Items that no honored instruction names keep their relative order.
-- Every instruction reported as honored is true of the final list.
+- Items that no honored or near instruction names keep their relative order.
+- Every instruction reported as honored is true of the final list, and every near one is within its
+  miss.
 
 **Only tested:**
-- That an instruction yields to no more than it has to, strongest first, and to none if it's
-  impossible; that one which isn't honored changes nothing; and which list is chosen. These are
-  compared with a model that looks through every order of up to seven items. On up to 26, they're
-  tested by arranging again with instructions added or taken away.
+- That an instruction yields to, or is held back by, no more than it has to, strongest first, and
+  none if no list could do better; that one which is neither honored nor near changes nothing; and
+  which list is chosen. These are compared with a model that looks through every order of up to
+  seven items. On up to 26, they're tested by arranging again with instructions added or taken away.
 - Which kind of reason an item is given, which instruction it names, and that a `:carried` one is on
-  the item's own group. These are compared with a model of the rules under Explanations. Those rules
-  look only at the final list, so they don't always tell whether the item would move without the
-  instruction (see NOTES.md).
+  the item's own group. These are compared with a model of the rules under Explanations.
 - The order of the items that an outcome or an explanation lists, and all the wording.
 - That a call finishes, and doesn't panic. test/growth.stet limits the time of bulk edits.
 
-The claims are in pins.stet and proved.stet, and the lemmas behind them are in src/proofs/. The
-proofs assume the claims of Stet's own libraries.
+The claims are in pins.stet and proved.stet, and the lemmas behind them are in src/proofs/. Those on
+pins and on weaker instructions are proved just for Texts. The proofs assume the claims of Stet's
+own libraries.

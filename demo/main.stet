@@ -1,6 +1,6 @@
 // A shop's editors adjust its best sellers, and are told what came of each instruction.
 
-import pins { Instruction, Outcome }
+import pins { Instruction, Outcome, any_distance }
 
 const best_sellers: List<Text> = [
   "kettle", "toaster", "blender", "grinder", "whisk", "teapot", "beans", "scales",
@@ -13,6 +13,7 @@ const instructions: List<Instruction<Text>> = [
   Instruction { item: "kettle", action: :keep_out_of_top(4) },
   Instruction { item: "beans", action: :after("grinder") },
   Instruction { item: "juicer", action: :keep_in_top(2) },
+  Instruction { item: "grinder", action: :pin(3), leeway: any_distance },
 ]
 
 fn main() {
@@ -30,6 +31,12 @@ fn request(index: Size) -> Text {
 }
 
 fn verdict(outcome: Outcome<Text>) -> Text {
-  :yielded(winners) = outcome else return "{outcome}"
-  "yielded to {winners.map(request).join(" and ")}"
+  match outcome {
+    :yielded(winners) => "yielded to {requests(winners)}"
+    :near(miss, winners) if not winners.is_empty() =>
+      "missed by {miss}, held back by {requests(winners)}"
+    else => "{outcome}"
+  }
 }
+
+fn requests(indexes: [Size]) -> Text { indexes.map(request).join(" and ") }

@@ -8,10 +8,10 @@ test "the demo explains the list, and reports on each instruction" {
     1. toaster (was 2): moved up past kettle
     2. scales (was 8): lifted by 5 or more, or to the top
     3. teapot (was 6): pinned at 3
-    4. blender (was 3): passed by teapot, scales
-    5. kettle (was 1): kept out of the top 4
-    6. grinder (was 4): passed by teapot, scales
-    7. beans: placed directly after grinder
+    4. grinder: pinned at 3, but missed by 1
+    5. beans (was 7): placed directly after grinder
+    6. kettle (was 1): kept out of the top 4
+    7. blender (was 3): passed by grinder, teapot, beans, scales
     8. whisk (was 5): passed by teapot, beans, scales
 
     teapot pinned at 3: honored
@@ -20,5 +20,6 @@ test "the demo explains the list, and reports on each instruction" {
     kettle kept out of the top 4: honored
     beans placed directly after grinder: honored
     juicer kept in the top 2: the ranking has no juicer
+    grinder pinned at 3: missed by 1, held back by teapot pinned at 3
     """
 }
