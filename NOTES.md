@@ -1,7 +1,11 @@
 # Notes
 
 ## Open questions about the spec
-None.
+- Should a near pin keep the place below from a *weaker* instruction that needs it? Of a to h, pin g
+  at 3, then h at 3 with leeway 1, then f at 4. The ticket on landing below gives only a stronger
+  instruction as an example of what sends a pin above, but rules 4 and 5 say that f gets its place,
+  since h is just as near in second. Those rules are kept, so the list is a h g f b c d e. Keeping h
+  fourth would mean changing them, so that f yields.
 
 ## Rules that must always hold
 1. I get back exactly the items that I passed in: none lost, none added, none repeated.
@@ -20,6 +24,10 @@ None.
 9. What I'm told about an item's place is true of the list that I got. If it names a near
    instruction, it gives me the miss.
 10. If I give no leeway, every instruction is all or nothing.
+11. If my pin misses, and its item can be that far below the pin's place, it's below and not above.
+    It can if some list has it there that keeps every honored and near instruction within its miss,
+    and keeps below each stronger near pin that landed below.
+12. If none of my pins misses, rule 11 changes no list, outcome or explanation.
 
 ## Other rules
 - An instruction that the ranking already meets is honored, and binds weaker ones like any other.
@@ -27,8 +35,11 @@ None.
 - An instruction that names an absent item is `absent`, even if it would also be impossible.
 - A place below 1, or a negative count or leeway, is the caller's mistake, which the types `Place`
   and `Count` refuse. There's no upper limit.
-- A near pin holds its item within its miss, and not on one side. So a weaker instruction can move
-  the item from below the pin's place to as far above it.
+- Near pins take their sides after every outcome is settled. So a weaker instruction that needs the
+  place below, to be honored or to get nearer, sends the item as far above.
+- In an explanation, a near pin that lands below allows just that place, so it allows its item no
+  trade with another either. That's only so for `:pin`, and not for another near instruction that
+  asks for one place, such as `:keep_in_top(1)`.
 - In an explanation, the places within a near instruction's miss are just those that the list has.
   So a pin at 10 that leaves its item last of eight allows one place, and gets the credit.
 - If several instructions put an item where it is, its explanation names the one that leaves it the
