@@ -42,7 +42,7 @@ pub type Arrangement<Item: Key + Copy + Owned> {
 
 // Builds one list from the ranked items, best first, and the instructions. Taking the strongest
 // first, it gives each instruction the smallest miss within its leeway that some list allows along
-// with the honored and near ones so far.
+// with the honored and near ones so far. A near pin's item lands below the pin's place if it can.
 pub fn arrange<Item: Key + Copy + Owned>(
   ranked: [Item],
   instructions: [Instruction<Item>],
@@ -120,14 +120,18 @@ pub fn arrange<Item: Key + Copy + Owned>(
   settlement = settle_by_priority(rules, instructions, ranked.size)
   spec settled = settlement
 
-  // A tie between explanations goes to the rule that comes first here.
-  binding = settlement.binding.sorted_by(rule => rule.source)
-  blocks = block.join(binding, ranked.size) catch _ { panic("binding rules don't clash") }
-  order = order_for(blocks, binding, ranked.size)
-  items = order.applied_to(ranked)
   outcomes = List.filled_by(instructions.size, source => {
     outcome_of(ranking.absent_items(instructions[source]), settlement.verdicts.get(source))
   })
+
+  // Sides are chosen once every outcome is settled, so that no instruction yields to a side.
+  landings = land_below(instructions, outcomes, settlement.binding, ranking, ranked.size)
+
+  // A tie between explanations goes to the rule that comes first here.
+  binding = (settlement.binding + landings).sorted_by(rule => rule.source)
+  blocks = block.join(binding, ranked.size) catch _ { panic("binding rules don't clash") }
+  order = order_for(blocks, binding, ranked.size)
+  items = order.applied_to(ranked)
 
   proof outcomes_are_justified(rules, settled, outcomes, instructions, ranked, ranking)
   proof list_bears_out(items, order, binding, outcomes, instructions, ranked, ranking)
@@ -196,6 +200,24 @@ fn settle_by_priority<Item: Owned>(
   claim have_stronger_winners(rules, result, instructions)
 
   settle.settle(strongest_first(rules, instructions), size)
+}
+
+// Returns a rule for each near pin that lands below its place. The strongest has first choice.
+fn land_below<Item: Key + Copy + Owned>(
+  instructions: [Instruction<Item>],
+  outcomes: [Outcome<Item>],
+  binding: [Rule],
+  ranking: Ranking<Item>,
+  size: Size,
+) -> List<Rule> {
+  var wishes = List<Rule>()
+  for source, each in instructions {
+    if ranking.landing_for(each, source, miss_of(outcomes[source])) is some(wish) {
+      wishes.push(wish)
+    }
+  }
+
+  settle.grant(strongest_first(wishes, instructions), binding, size)
 }
 
 // The sort is stable, so of two equal priorities the earlier instruction stays first.

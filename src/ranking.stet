@@ -1,6 +1,6 @@
 // Finds items in the caller's ranking, and turns instructions about them into rules.
 
-import ./instruction { Instruction }
+import ./instruction { Count, Instruction }
 import ./rule { Demand, Rule, Window }
 
 // The ranking has the same item at both of these indexes. That's refused, since an instruction
@@ -76,6 +76,21 @@ pub fn Ranking.rule_for(self, instruction: Instruction<Item>, source: Size) -> R
   }
 
   Rule { source, rank, demand, leeway: if demand is :after(_) { 0 } else { instruction.leeway } }
+}
+
+// Returns the rule that holds a near pin's item below the pin's place, by its miss. There's none
+// for any other instruction, or if that's past the end of the list.
+pub fn Ranking.landing_for(
+  self,
+  instruction: Instruction<Item>,
+  source: Size,
+  miss: Count,
+) -> Rule? {
+  :pin(place) = instruction.action else return none
+  if miss == 0 or miss > @ranks.size - place { return none }
+
+  slot = place - 1 + miss
+  Rule { source, rank: try @rank_of(instruction.item), demand: inside(slot, slot) }
 }
 
 fn inside(first: Int, last: Int) -> Demand { :inside(Window { first, last }) }

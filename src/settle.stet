@@ -57,6 +57,19 @@ pub fn settle(rules: [Rule], size: Size) -> Settlement {
   Settlement { verdicts, binding }
 }
 
+// Takes the wishes in order, and returns each that some list allows along with the binding rules
+// and the wishes granted so far. Unlike a rule, a wish costs no other rule anything.
+pub fn grant(wishes: [Rule], binding: [Rule], size: Size) -> List<Rule> {
+  proved require name_only_ranks_below(size, binding + wishes)
+
+  var granted = List<Rule>()
+  for wish in wishes {
+    if try_together(wish, binding + granted[..], size) is :fits(_) { granted.push(wish) }
+  }
+
+  granted
+}
+
 // `likely_miss` only decides how many searches this takes.
 fn judge(rule: Rule, binding: [Rule], size: Size, likely_miss: Count) -> Verdict {
   proved require name_only_ranks_below(size, binding + [rule])

@@ -12,6 +12,8 @@ fn outcomes_in_words(result: Arrangement<Char>) -> List<Text> {
   result.outcomes.map(outcome => "{outcome}")
 }
 
+fn told(result: Arrangement<Char>, letter: Char) -> Text? { result.explain(letter)?.describe() }
+
 test "a lift stops under a pinned lead" {
   result = a_to_h([ask('a', :pin(1), 9), ask('e', :lift(5), leeway: any_distance)])
   expect spelled(result) == "aebcdfgh"
@@ -99,4 +101,72 @@ test "any distance is enough for the largest miss" {
 
   expect spelled(result) == "acdefghb"
   expect result.outcomes == [:honored, :near(most, [0]), :yielded([0]), :near(most - 8, [])]
+}
+
+test "a near pin lands below its place, though its item was ranked above" {
+  result = a_to_h([ask('g', :pin(3), 9), ask('a', :pin(3), leeway: 1)])
+  expect spelled(result) == "bcgadefh"
+  expect outcomes_in_words(result) == ["honored", "missed by 1, held back by instruction 0"]
+  expect told(result, 'a') == "4. a (was 1): pinned at 3, but missed by 1"
+}
+
+test "a pin that lands below gets the credit, though its item was ranked within its miss" {
+  result = a_to_h([ask('g', :pin(3), 9), ask('b', :pin(3), leeway: any_distance)])
+  expect spelled(result) == "acgbdefh"
+  expect told(result, 'b') == "4. b (was 2): pinned at 3, but missed by 1"
+  expect told(result, 'c') == "2. c (was 3): moved up past b"
+}
+
+test "the stronger of two near pins has the place below" {
+  result = a_to_h([
+    ask('g', :pin(3), 9),
+    ask('b', :pin(3), 1, any_distance),
+    ask('a', :pin(3), 5, any_distance),
+  ])
+
+  expect spelled(result) == "cbgadefh"
+  expect result.outcomes == [:honored, :near(1, [0]), :near(1, [0])]
+}
+
+test "a near pin lands above if the list ends at its place" {
+  result = a_to_h([ask('a', :pin(8), 9), ask('b', :pin(8), leeway: 1)])
+  expect spelled(result) == "cdefghba"
+  expect result.outcomes == [:honored, :near(1, [0])]
+}
+
+test "one place above beats two places below" {
+  result =
+    a_to_h([ask('g', :pin(3), 9), ask('h', :pin(4), 9), ask('a', :pin(3), leeway: any_distance)])
+  expect spelled(result) == "baghcdef"
+  expect result.outcomes == [:honored, :honored, :near(1, [0])]
+}
+
+test "a near pin takes its group below" {
+  result = a_to_h([
+    ask('g', :pin(4), 9),
+    ask('h', :pin(5), 9),
+    ask('b', :after('a'), 9),
+    ask('a', :pin(4), leeway: 2),
+  ])
+
+  expect spelled(result) == "cdeghabf"
+  expect result.outcomes == [:honored, :honored, :honored, :near(2, [0, 1, 2])]
+  expect told(result, 'a') == "6. a (was 1): pinned at 4, but missed by 2"
+  expect told(result, 'b') == "7. b (was 2): placed directly after a"
+}
+
+test "a near pin lands above if a stronger or a weaker instruction needs it there" {
+  result = a_to_h([
+    ask('g', :pin(3), 9),
+    ask('h', :pin(3), 5, leeway: 1),
+    ask('h', :keep_in_top(3), each(1, 7)),
+  ])
+
+  expect spelled(result) == "ahgbcdef"
+  expect result.outcomes == [:honored, :near(1, [0]), :honored]
+}
+
+test "a pin that lands above gets no credit if it moved nothing" {
+  result = a_to_h([ask('h', :pin(8), 9), ask('g', :pin(8), leeway: 1)])
+  expect told(result, 'g') == "7. g: as ranked"
 }

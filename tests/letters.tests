@@ -77,6 +77,22 @@ pub fn without_leeway(
   [ask(item, :keep_out_of_top(first - 1)), ask(item, :keep_in_top(places[places.size - 1]))]
 }
 
+// The place that a pin takes if it misses by this much and lands below. It's none for an
+// instruction that isn't a near pin, and if the list has no such place.
+pub fn place_below(miss: Int, ranked: [Char], instruction: Instruction<Char>) -> Int? {
+  :pin(place) = instruction.action else return none
+  if miss > 0 and i128(place) + miss <= ranked.size { place + miss } else { none }
+}
+
+pub fn lands_below(
+  miss: Int,
+  list: [Char],
+  ranked: [Char],
+  instruction: Instruction<Char>,
+) -> Bool {
+  place_below(miss, ranked, instruction) == place_in(list, instruction.item)
+}
+
 // Returns the miss of an honored or near instruction, and none for any other.
 pub fn binding_miss(outcome: Outcome<Char>) -> Int? {
   match outcome {
@@ -112,4 +128,17 @@ pub fn random_instructions(edit rng: Rng, ranked: [Char], count: Size) -> List<I
     letter = if rng.below(20) == 0 { '?' } else { ranked[rng.below(ranked.size)] }
     ask(letter, action, rng.below(4) - 1)
   })
+}
+
+// Pins with leeway that compete for three places, among a few instructions of any kind.
+pub fn rival_pins(edit rng: Rng, ranked: [Char]) -> List<Instruction<Char>> {
+  var instructions = random_instructions(edit rng, ranked, rng.below(ranked.size))
+  top = 1 + rng.below(ranked.size - 2)
+  for _ in 0..2 + rng.below(ranked.size / 2 + 1) {
+    letter = ranked[rng.below(ranked.size)]
+    instructions.push(ask(letter, :pin(top + rng.below(3)), rng.below(4) - 1))
+  }
+
+  add_leeway(edit rng, edit instructions)
+  instructions
 }

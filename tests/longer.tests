@@ -5,7 +5,7 @@
 import pins { Arrangement, Instruction }
 import random
 
-import ./letters { ask, binding_miss, without_leeway }
+import ./letters { ask, binding_miss, place_below, without_leeway }
 
 fn drawn(seed: Int, has_leeway: Bool) -> (List<Char>, List<Instruction<Char>>) {
   var rng = random.new(seed)
@@ -87,12 +87,23 @@ test "the instructions that are neither honored nor near change no place and no 
   }
 }
 
-test "no better-ranked item could have had any place" {
+test "near pins land below if they can, and then no better-ranked item could have had any place" {
   has_leeway = each(false, true)
   for seed in 0..200 {
     (ranked, instructions) = drawn(seed, has_leeway)
     result = pins.arrange(ranked, instructions)
     var settled = terms_of(binding_in(result), result, ranked, instructions)
+    for at in binding_in(result).sorted_by(index => -instructions[index].priority) {
+      miss = binding_miss(result.outcomes[at]) else panic("instruction {at} doesn't bind")
+      place = place_below(miss, ranked, instructions[at]) else continue
+      landing = ask(instructions[at].item, :pin(place))
+      if result.items[place - 1] == landing.item {
+        settled.push(landing)
+      } else {
+        expect not can_all_hold(ranked, settled + [landing])
+      }
+    }
+
     for above, letter in result.items {
       for better in ranked[..letters.place_in(ranked, letter) - 1] {
         if result.items[..above].has(better) { continue }

@@ -3,7 +3,7 @@
 import pins { Action, Count, Instruction, any_distance }
 import random
 
-import ./letters { ask, is_within, meets, miss_in }
+import ./letters { ask, is_within, lands_below, meets, miss_in }
 
 // Returns every order of the letters. One that gives a higher place to a better-ranked letter comes
 // first.
@@ -59,6 +59,11 @@ fn expect_as_modeled(ranked: [Char], orders: [List<Char>], instructions: [Instru
       :yielded(winners) = outcome else panic("instruction {index} should have yielded")
       expect_ruled_out(near_enough, winners, misses, ranked, instructions)
     }
+  }
+
+  for index, miss in misses {
+    below = lists.filter(list => lands_below(miss, list, ranked, instructions[index]))
+    if not below.is_empty() { lists = below }
   }
 
   expect result.items == lists[0]
@@ -122,6 +127,16 @@ test "random instructions on up to seven letters" {
     var instructions = letters.random_instructions(edit rng, ranked, 1 + rng.below(12))
     if has_leeway { letters.add_leeway(edit rng, edit instructions) }
     expect_as_modeled(ranked, orders, instructions)
+  }
+}
+
+test "rival pins on up to seven letters" {
+  (size, rounds) = each((5, 3000), (6, 1500), (7, 400))
+  ranked = "dagcfbe"[..size].char_list()
+  orders = every_order(ranked)
+  var rng = random.new(size)
+  for _ in 0..rounds {
+    expect_as_modeled(ranked, orders, letters.rival_pins(edit rng, ranked))
   }
 }
 

@@ -4,7 +4,7 @@
 import pins { Action, Arrangement, Count, Explanation, Instruction, Reason }
 import random { Rng }
 
-import ./letters { ask, binding_miss, is_within, place_in, without_leeway }
+import ./letters { ask, binding_miss, is_within, lands_below, place_in, without_leeway }
 
 // One call of `arrange`.
 data Call { ranked: List<Char>, instructions: List<Instruction<Char>>, result: Arrangement<Char> }
@@ -58,7 +58,13 @@ fn Call.groups(self) -> List<List<Char>> {
   groups
 }
 
+fn Call.has_landed_below(self, at: Size) -> Bool {
+  lands_below(@miss_of(at), @result.items, @ranked, @instructions[at])
+}
+
 fn Call.allows(self, at: Size, list: [Char]) -> Bool {
+  item = @instructions[at].item
+  if @has_landed_below(at) { return place_in(list, item) == @now(item) }
   is_within(@miss_of(at), list, @ranked, @instructions[at])
 }
 
@@ -143,6 +149,14 @@ test "every explanation is the one that the model gives" {
   has_leeway = each(false, true)
   for _ in 0..1000 {
     expect_explained_as_modeled(random_call(edit rng, has_leeway))
+  }
+}
+
+test "explanations among rival pins are the ones that the model gives" {
+  var rng = random.new(11)
+  for _ in 0..2000 {
+    ranked = "qwertyuiopasdfghjklzxcvbnm"[..4 + rng.below(16)].char_list()
+    expect_explained_as_modeled(Call.of(ranked, letters.rival_pins(edit rng, ranked)))
   }
 }
 
