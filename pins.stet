@@ -5,7 +5,7 @@ pub module
 
 part src/proofs/pins
 
-import ./src/block { Block }
+import ./src/block
 import ./src/explainer { Explainer }
 import ./src/explanation
 import ./src/instruction { binds, breaks_a_winner, is_stronger, miss_of, no_list_gets_within }
@@ -125,12 +125,15 @@ pub fn arrange<Item: Key + Copy + Owned>(
   })
 
   // Sides are chosen once every outcome is settled, so that no instruction yields to a side.
-  landings = land_below(instructions, outcomes, settlement.binding, ranking, ranked.size)
+  wishes = strongest_first(ranking.landings(:below, instructions, outcomes), instructions)
+  landed_below = settle.grant(wishes, settlement.binding, ranked.size)
+  landed_above = ranking.landings(:above, instructions, outcomes)
+    .filter(rule => landed_below.all(other => other.source != rule.source))
 
   // A tie between explanations goes to the rule that comes first here.
-  binding = (settlement.binding + landings).sorted_by(rule => rule.source)
+  binding = (settlement.binding + landed_below).sorted_by(rule => rule.source)
   blocks = block.join(binding, ranked.size) catch _ { panic("binding rules don't clash") }
-  order = order_for(blocks, binding, ranked.size)
+  order = order_for(binding, landed_above, ranked.size)
   items = order.applied_to(ranked)
 
   proof outcomes_are_justified(rules, settled, outcomes, instructions, ranked, ranking)
@@ -202,24 +205,6 @@ fn settle_by_priority<Item: Owned>(
   settle.settle(strongest_first(rules, instructions), size)
 }
 
-// Returns a rule for each near pin that lands below its place. The strongest has first choice.
-fn land_below<Item: Key + Copy + Owned>(
-  instructions: [Instruction<Item>],
-  outcomes: [Outcome<Item>],
-  binding: [Rule],
-  ranking: Ranking<Item>,
-  size: Size,
-) -> List<Rule> {
-  var wishes = List<Rule>()
-  for source, each in instructions {
-    if ranking.landing_for(each, source, miss_of(outcomes[source])) is some(wish) {
-      wishes.push(wish)
-    }
-  }
-
-  settle.grant(strongest_first(wishes, instructions), binding, size)
-}
-
 // The sort is stable, so of two equal priorities the earlier instruction stays first.
 fn strongest_first<Item: Owned>(
   take rules: List<Rule>,
@@ -237,7 +222,12 @@ fn strongest_first<Item: Owned>(
   rules
 }
 
-fn order_for(blocks: [Block], binding: [Rule], size: Size) -> Order {
+// The implied rules hold in any list that meets the binding ones. Among groups, knowing them can
+// spare the layout a long search.
+fn order_for(binding: [Rule], implied: [Rule], size: Size) -> Order {
+  proved require name_only_ranks_below(size, binding + implied)
+
+  blocks = block.join(binding + implied, size) catch _ { panic("implied rules add no clash") }
   proposed = layout.lay_out(blocks, size)
   Order.checked(proposed, size, binding) else panic("the layout keeps the package's promises")
 }

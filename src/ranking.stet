@@ -1,6 +1,6 @@
 // Finds items in the caller's ranking, and turns instructions about them into rules.
 
-import ./instruction { Count, Instruction }
+import ./instruction { Count, Instruction, Outcome, miss_of }
 import ./rule { Demand, Rule, Window }
 
 // The ranking has the same item at both of these indexes. That's refused, since an instruction
@@ -78,18 +78,37 @@ pub fn Ranking.rule_for(self, instruction: Instruction<Item>, source: Size) -> R
   Rule { source, rank, demand, leeway: if demand is :after(_) { 0 } else { instruction.leeway } }
 }
 
-// Returns the rule that holds a near pin's item below the pin's place, by its miss. There's none
-// for any other instruction, or if that's past the end of the list.
+// Which way a near pin's item is from the pin's place.
+pub type Side = above | below
+
+// Returns a rule for each near pin, in order, that holds its item on this side, by its miss. It
+// leaves out those that would be outside the list.
+pub fn Ranking.landings(
+  self,
+  side: Side,
+  instructions: [Instruction<Item>],
+  outcomes: [Outcome<Item>],
+) -> List<Rule> {
+  var rules = List<Rule>()
+  for source, each in instructions {
+    if @landing_for(side, each, source, miss_of(outcomes[source])) is some(rule) {
+      rules.push(rule)
+    }
+  }
+
+  rules
+}
+
 pub fn Ranking.landing_for(
   self,
+  side: Side,
   instruction: Instruction<Item>,
   source: Size,
   miss: Count,
 ) -> Rule? {
   :pin(place) = instruction.action else return none
-  if miss == 0 or miss > @ranks.size - place { return none }
-
-  slot = place - 1 + miss
+  slot = try (place - 1).checked_add(if side is :below { miss } else { -miss })
+  if miss == 0 or not 0 <= slot < @ranks.size { return none }
   Rule { source, rank: try @rank_of(instruction.item), demand: inside(slot, slot) }
 }
 

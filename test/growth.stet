@@ -75,6 +75,7 @@ const near_pairs: List<(Edit, Edit)> = [
   (:ask(:lower(item_count)), :ask(:lower(item_count))),
   (:ask(:pin(item_count / 2)), :ask(:keep_out_of_top(Int.max_value()))),
   (:pin_every(7), :ask(:lift(item_count))),
+  (:pin_every(7), :pin_every(7)),
 ]
 
 fn pairs_of_edits() -> List<(Edit, Edit)> {

@@ -2,6 +2,7 @@
 // work grows too fast.
 
 import pins { Action, Count, Instruction, any_distance }
+import random
 
 fn numbers(from: Int, to: Int) -> List<Int> { List.filled_by(to - from, at => from + at) }
 
@@ -42,4 +43,40 @@ test "two thousand items want the top hundred places, with any leeway" {
   for at in 100..2000 {
     expect result.outcomes[at] == :near(at - 99, first_indexes(at))
   }
+}
+
+test "five hundred near pins for one place land below and above it in turn" {
+  rivals = ask_each(numbers(0, 501), :pin(5000), any_distance)
+  result = pins.arrange(numbers(0, 10_000), rivals)
+  above = numbers(1, 251).reversed().map(miss => 2 * miss)
+  below = numbers(1, 251).map(miss => 2 * miss - 1)
+  expect result.items == numbers(501, 5250) + above + [0] + below + numbers(5250, 10_000)
+}
+
+// This draw takes thirty times as long unless the layout is told which pins land above.
+test "sixty groups find room between four hundred pins with leeway" {
+  set_time_limit(10s)
+  var rng = random.new(106), unused = numbers(0, 10_000), instructions = List<Instruction<Int>>()
+  rng.shuffle(edit unused)
+  for _ in 0..400 {
+    item = next_item(edit unused)
+    action: Action<Int> = :pin(9401 + 3 * rng.below(200))
+    instructions.push(Instruction { item, action, priority: rng.below(5) - 5, leeway: 1 })
+    if rng.below(400) < 30 { instructions.append(followers(item, 1, edit unused)) }
+  }
+
+  for _ in 0..60 {
+    item = next_item(edit unused)
+    instructions.append(followers(item, 1 + rng.below(3), edit unused))
+  }
+
+  result = pins.arrange(numbers(0, 10_000), instructions)
+  expect result.outcomes.count(outcome => outcome is :near(_, _)) == 176
+}
+
+fn next_item(edit unused: List<Int>) -> Int { unused.pop() else panic("there are items to spare") }
+
+fn followers(leader: Int, count: Size, edit unused: List<Int>) -> List<Instruction<Int>> {
+  group = [leader] + List.filled_by(count, _ => next_item(edit unused))
+  List.filled_by(count, at => Instruction { item: group[at + 1], action: :after(group[at]) })
 }
