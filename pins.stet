@@ -3,15 +3,18 @@
 
 pub module
 
-part src/proofs/pins
+part src/proofs/landing, src/proofs/pins
 
 import ./src/block
 import ./src/explainer { Explainer }
 import ./src/explanation
-import ./src/instruction { binds, breaks_a_winner, is_stronger, miss_of, no_list_gets_within }
+import ./src/instruction {
+  binds, breaks_a_winner, breaks_an_outcome, cannot_land_below, is_stronger, lands_below, miss_of,
+  no_list_gets_within,
+}
 import ./src/layout
 import ./src/order { Order }
-import ./src/proofs/seating { Seating, is_shut_out, name_only_ranks_below }
+import ./src/proofs/seating { Seating, is_ruled_out, is_shut_out, name_only_ranks_below }
 import ./src/ranking { Ranking }
 import ./src/rule { Rule, is_named }
 import ./src/settle { Settlement, Verdict }
@@ -38,7 +41,9 @@ pub type Arrangement<Item: Key + Copy + Owned> {
   explainer: Explainer,
 }
   claim is_in_order(@items, @explainer.order, @ranking)
-  claim are_binding_for(@instructions, @outcomes, @explainer.binding, @ranking, @items.size)
+  claim are_binding_or_landing_for(
+    @instructions, @outcomes, @explainer.binding, @ranking, @items.size,
+  )
 
 // Builds one list from the ranked items, best first, and the instructions. Taking the strongest
 // first, it gives each instruction the smallest miss within its leeway that some list allows along
@@ -112,6 +117,16 @@ pub fn arrange<Item: Key + Copy + Owned>(
     }
   }
 
+  // A near pin is below its place, unless no order of the items lets it be.
+  claim if succeeds {
+    every at, each in instructions {
+      if each.action is :pin(_) and result.outcomes[at] is :near(_, _) {
+        lands_below(at, result.items, result.outcomes, instructions)
+          or cannot_land_below(at, result.items, result.outcomes, instructions, ranked)
+      }
+    }
+  }
+
   // The claims of `explain` are about this ranking and these instructions.
   claim if succeeds { result.is_for(ranked, instructions) }
 
@@ -127,6 +142,7 @@ pub fn arrange<Item: Key + Copy + Owned>(
   // Sides are chosen once every outcome is settled, so that no instruction yields to a side.
   wishes = strongest_first(ranking.landings(:below, instructions, outcomes), instructions)
   landed_below = settle.grant(wishes, settlement.binding, ranked.size)
+  spec granted = landed_below
   landed_above = ranking.landings(:above, instructions, outcomes)
     .filter(rule => landed_below.all(other => other.source != rule.source))
 
@@ -137,10 +153,11 @@ pub fn arrange<Item: Key + Copy + Owned>(
   items = order.applied_to(ranked)
 
   proof outcomes_are_justified(rules, settled, outcomes, instructions, ranked, ranking)
-  proof list_bears_out(items, order, binding, outcomes, instructions, ranked, ranking)
-  prove every rank, item in ranked {
-    if is_named(rank, binding) { is_touched(item, instructions, outcomes) }
-  }
+  proof list_bears_out(items, order, settled.binding, outcomes, instructions, ranked, ranking)
+  proof pins_land_below_if_they_can(
+    items, order, wishes, granted, settled.binding, outcomes, instructions, ranked, ranking,
+  )
+  proof named_items_are_touched(binding, outcomes, instructions, ranked, ranking)
 
   Arrangement {
     items,

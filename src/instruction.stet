@@ -180,3 +180,53 @@ pub spec fn breaks_a_winner<Item: Owned + Equal>(
       and not each.is_within(miss_of(outcome), list, ranked)
   }
 }
+
+// Whether the instruction at this index is a near pin, and the list has its item below the pin's
+// place, by the miss that its outcome gives.
+pub spec fn lands_below<Item: Owned + Equal>(
+  at: Int,
+  list: [Item],
+  outcomes: [Outcome<Item>],
+  instructions: [Instruction<Item>],
+) -> Bool {
+  instructions.get(at) is some(own)
+    and own.action is :pin(place)
+    and outcomes.get(at) is some(:near(miss, _))
+    and list.find(own.item) is some(now)
+    and now + 1 > place
+    and now + 1 == place + miss
+}
+
+// Whether each order of the items that lands this pin below would break an honored or near
+// instruction, or take the place below from a stronger pin that has it in the `chosen` list.
+pub spec fn cannot_land_below<Item: Owned + Equal>(
+  pin: Int,
+  chosen: [Item],
+  outcomes: [Outcome<Item>],
+  instructions: [Instruction<Item>],
+  ranked: [Item],
+) -> Bool {
+  opaque
+  every list: List<Item> {
+    if is_permutation(list, ranked) and lands_below(pin, list, outcomes, instructions) {
+      breaks_an_outcome(list, outcomes, instructions, ranked) or any other in 0..instructions.size {
+        is_stronger(other, pin, instructions)
+          and lands_below(other, chosen, outcomes, instructions)
+          and not lands_below(other, list, outcomes, instructions)
+      }
+    }
+  }
+}
+
+pub spec fn breaks_an_outcome<Item: Owned + Equal>(
+  list: [Item],
+  outcomes: [Outcome<Item>],
+  instructions: [Instruction<Item>],
+  ranked: [Item],
+) -> Bool {
+  any at, each in instructions {
+    outcomes.get(at) is some(outcome)
+      and binds(outcome)
+      and not each.is_within(miss_of(outcome), list, ranked)
+  }
+}

@@ -89,6 +89,12 @@ pub fn Ranking.landings(
   instructions: [Instruction<Item>],
   outcomes: [Outcome<Item>],
 ) -> List<Rule> {
+  proved require outcomes.size == instructions.size
+  claim @are_landings(result, side, instructions, outcomes)
+  claim every later in 0..result.size {
+    every at in 0..later { result[at].source < result[later].source }
+  }
+
   var rules = List<Rule>()
   for source, each in instructions {
     if @landing_for(side, each, source, miss_of(outcomes[source])) is some(rule) {
@@ -124,4 +130,29 @@ pub spec fn Ranking.is_index_of(self, items: [Item]) -> Bool {
   @ranks.size == items.size
     and (every rank, item in items { @ranks.get(item) == rank })
     and every item, rank in @ranks { rank < items.size and items[rank] == item }
+}
+
+// Whether these are just the rules that `landing_for` gives, in any order.
+pub spec fn Ranking.are_landings(
+  self,
+  rules: [Rule],
+  side: Side,
+  instructions: [Instruction<Item>],
+  outcomes: [Outcome<Item>],
+) -> Bool {
+  outcomes.size == instructions.size
+    and (every rule in rules {
+      rule.source < instructions.size
+        and @landing_for(
+          side,
+          instructions[rule.source],
+          rule.source,
+          miss_of(outcomes[rule.source]),
+        ) == rule
+    })
+    and every source, each in instructions {
+      if @landing_for(side, each, source, miss_of(outcomes[source])) is some(rule) {
+        rules.has(rule)
+      }
+    }
 }

@@ -7,7 +7,7 @@ import ./block { Block, Clash, block_is_seated_whole, share_no_item }
 import ./instruction { Count }
 import ./packing { Piece }
 import ./proofs/fit { Packing, cannot_fit }
-import ./proofs/seating { Seating, is_clash, is_shut_out, name_only_ranks_below }
+import ./proofs/seating { Seating, is_clash, is_ruled_out, is_shut_out, name_only_ranks_below }
 import ./rule { Demand, Rule }
 
 // The lists hold a rule's winners: the sources of the rules that keep it from a smaller miss, or
@@ -61,9 +61,18 @@ pub fn settle(rules: [Rule], size: Size) -> Settlement {
 // and the wishes granted so far. Unlike a rule, a wish costs no other rule anything.
 pub fn grant(wishes: [Rule], binding: [Rule], size: Size) -> List<Rule> {
   proved require name_only_ranks_below(size, binding + wishes)
+  claim every rule in result { wishes.has(rule) }
+  claim every at, wish in wishes {
+    result.has(wish) or is_ruled_out(at, wishes, result, binding, size)
+  }
 
   var granted = List<Rule>()
-  for wish in wishes {
+  for next, wish in wishes {
+    invariant every rule in granted { wishes[..next].has(rule) }
+    invariant every at in 0..next {
+      granted.has(wishes[at]) or is_ruled_out(at, wishes, granted, binding, size)
+    }
+
     if try_together(wish, binding + granted[..], size) is :fits(_) { granted.push(wish) }
   }
 

@@ -50,3 +50,22 @@ pub spec fn is_shut_out(loser: Rule, winners: [Size], rules: [Rule], size: Int) 
     }
   }
 }
+
+// Whether no list of `size` items meets the wish at this index along with the binding rules and the
+// earlier wishes that were granted.
+pub spec fn is_ruled_out(
+  at: Int,
+  wishes: [Rule],
+  granted: [Rule],
+  binding: [Rule],
+  size: Int,
+) -> Bool {
+  opaque
+  0 <= at < wishes.size and every seating: Seating {
+    if seating.is_list_of(size) and seating.meets(wishes[at]) {
+      (any rule in binding { not seating.meets(rule) }) or any earlier in 0..at {
+        granted.has(wishes[earlier]) and not seating.meets(wishes[earlier])
+      }
+    }
+  }
+}
