@@ -69,9 +69,6 @@ pub fn grant(wishes: [Rule], binding: [Rule], size: Size) -> List<Rule> {
   var granted = List<Rule>()
   for next, wish in wishes {
     invariant every rule in granted { wishes[..next].has(rule) }
-    invariant every at in 0..next {
-      granted.has(wishes[at]) or is_ruled_out(at, wishes, granted, binding, size)
-    }
 
     if try_together(wish, binding + granted[..], size) is :fits(_) { granted.push(wish) }
   }

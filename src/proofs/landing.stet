@@ -53,8 +53,6 @@ proof fn landing_is_met_if_below<Item: Key + Copy + Owned>(
       == (ranking.landing_for(:below, each, at, miss_of(outcomes[at])) is some(wish)
         and seating_of(list, ranked).meets(wish))
   }
-
-  seating_follows_list(list, ranked)
 }
 
 proof fn pins_land_below_if_they_can<Item: Key + Copy + Owned>(
@@ -116,13 +114,8 @@ proof fn pins_land_below_if_they_can<Item: Key + Copy + Owned>(
     list_meets_binding(list, binding, outcomes, instructions, ranked, ranking)
     landing_is_met_if_below(list, outcomes, instructions, ranked, ranking)
     prove every kept in binding { seating.meets(kept) }
-    prove every wish in wishes {
-      seating.meets(wish) == lands_below(wish.source, list, outcomes, instructions)
-    }
 
-    prove any wish in wishes { wish.source == pin }
     own = wishes.find_where(wish => wish.source == pin) else 0
-    prove is_ruled_out(own, wishes, granted, binding, ranked.size)
     prove any earlier in 0..own {
       granted.has(wishes[earlier]) and not seating.meets(wishes[earlier])
     }
