@@ -35,8 +35,6 @@
 - An instruction that names an absent item is `absent`, even if it would also be impossible.
 - A place below 1, or a negative count or leeway, is the caller's mistake, which the types `Place`
   and `Count` refuse. There's no upper limit.
-- Near pins take their sides after every outcome is settled. So a weaker instruction that needs the
-  place below, to be honored or to get nearer, sends the item as far above.
 - In an explanation, a near pin that lands below allows just that place, so it allows its item no
   trade with another either. That's only so for `:pin`, and not for another near instruction that
   asks for one place, such as `:keep_in_top(1)`.

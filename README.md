@@ -53,8 +53,9 @@ strongest first, `arrange` honors each instruction that *some* list can meet alo
 that bind so far, which are the honored and near ones. So a lifted item goes one place higher if
 that lets a weaker pin hold too.
 
-It then fills the list from the top, giving each place to the best-ranked item that can have it. An
-item that follows another goes to its leader, and a pin on either moves both.
+It then gives each near pin its side, and fills the list from the top, giving each place to the
+best-ranked item that can have it. An item that follows another goes to its leader, and a pin on
+either moves both.
 
 `result.outcomes` has one of these for each instruction, in the order that you passed them:
 
@@ -95,8 +96,11 @@ instruction 2: missed by 1, held back by instruction 0 and instruction 1
 - An instruction that can't hold in full takes the smallest miss that the stronger ones allow. If
   that's within its leeway it's near, and otherwise it changes nothing.
 - A near instruction acts as an honored one would that allowed every place within its miss. So it
-  moves its item's group, and weaker instructions may yield to it. The filling of the list decides
-  whether a near pin lands above or below its place.
+  moves its item's group, and weaker instructions may yield to it.
+- **A near pin lands below its place,** by its miss, wherever its item was ranked. It lands above
+  only if the place below is past the end of the list, or would cost another instruction its
+  outcome, even a weaker one. Where several near pins can't all land below, the strongest has first
+  choice. Nearness comes first, so one place above beats two below.
 - `:after` ignores its leeway.
 
 ## Explanations
@@ -120,9 +124,9 @@ An honored instruction counts as putting an item, or its group, where it is if a
 - It stops the item from trading places with an item or group that it's out of ranked order with,
   and whose own instructions allow the trade.
 
-A near instruction is judged by the same tests, applied to the places within its miss. They look
-only at the final list, so they don't always tell whether the item would move without the
-instruction. NOTES.md has examples.
+A near pin that lands below counts as allowing just that place. Any other near instruction is judged
+by the same tests, applied to the places within its miss. They look only at the final list, so they
+don't always tell whether the item would move without the instruction. NOTES.md has examples.
 
 ## Speed
 
@@ -141,8 +145,10 @@ leeway, among 10,000 items:
 
 | Instructions | Time |
 |-|-|
+| 500 pinned at one place | 0.1 s |
 | 1,000 sent to the bottom | 1 s |
 | 2,000 asked for in the top hundred | 3 s |
+| 300 pinned at one place, each with a follower | 6 s |
 | 2,000 pinned at random in the top thousand | 11 s |
 | 2,000 asked for in the top hundred, ten of which have a follower | 40 s |
 
@@ -156,6 +162,7 @@ places, and the list needn't be long:
 | About 40 that fill a list of 300, pinned in the same way | 50 ms | stopped after a minute |
 | About 70, each with a range within the top hundred, among twenty pins | under 1 s | 10 s |
 | 300 in the top thousand | | stopped after 20 s |
+| 15 to 60 kept in the top few hundred, among 300 pins with leeway | 1 s | stopped after 40 s |
 
 There's no built-in limit, so if editors make that many groups, or strangers write the instructions,
 call `arrange` inside `tasks.isolated` with a CPU limit.
@@ -172,6 +179,9 @@ call `arrange` inside `tasks.isolated` with a CPU limit.
   miss. It's `:impossible` only if no order at all comes within its leeway.
 - A near instruction's item is exactly its miss away, which is at least 1 and within its leeway. No
   order gets it nearer and keeps those that hold it back, each within its miss.
+- A near pin's item is below the pin's place, unless every order that has it that far below would
+  take an honored or near instruction beyond its miss, or take the place below from a stronger near
+  pin that landed there.
 - Adding, removing or changing weaker instructions doesn't change whether one is honored or near, or
   its miss. That's proved where it and the stronger ones keep their indexes.
 - A pin on a ranked item, for a place in the list, gets that place unless a stronger honored or
@@ -196,8 +206,9 @@ misses, pins and explanations rely on. One that didn't pass would be a panic.
 **Only tested:**
 - That an instruction yields to, or is held back by, no more than it has to, strongest first, and
   none if no list could do better; that one which is neither honored nor near changes nothing; and
-  which list is chosen. These are compared with a model that looks through every order of up to
-  seven items. On up to 26, they're tested by arranging again with instructions added or taken away.
+  how the rest of the list is filled. These are compared with a model that looks through every order
+  of up to seven items. On up to 26, they're tested by arranging again with instructions added or
+  taken away.
 - Which kind of reason an item is given, which instruction it names, and that a `:carried` one is on
   the item's own group. These are compared with a model of the rules under Explanations.
 - The order of the items that an outcome or an explanation lists, and all the wording.

@@ -46,7 +46,7 @@ pub type Outcome<Item: Owned> =
   | honored
   // Its item is this many places from the nearest that it asks for. The instructions at these
   // indexes rule out a smaller miss, and are listed as for `yielded`. There are none if no list at
-  // all gets nearer.
+  // all gets nearer. A pin's item is below the pin's place if it can be, and otherwise above.
   | near(Count, List<Size>)
   // No list comes within its leeway along with the instructions at these indexes, though one would
   // without any one of them. They're all stronger and all binding, and the strongest is first.
