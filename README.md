@@ -169,51 +169,60 @@ call `arrange` inside `tasks.isolated` with a CPU limit.
 
 ## What's proved, and what's tested
 
-**Proved,** for items that are Ints or Texts, and calls that return:
+The proofs cover calls that return, on items that are Ints or Texts. Below, an instruction is
+*binding* if it's honored or near. A list *keeps* it if it holds there, or is within its miss.
+
+**Checked on every call.** The code that fills the list isn't proved. Instead, `arrange` checks the
+list before returning it, and would panic if it failed. A list that passes is proved to keep these
+promises, and the proofs below about the final list rely on that check.
+- The result holds exactly the input items.
+- Items that no binding instruction names keep their relative order.
+- Every honored instruction is true of the final list, and every near one is within its miss.
+
+**Proved of outcomes:**
 - `arrange` fails exactly when the ranking has an item twice, and then gives two indexes that hold
   the same item.
 - Every instruction gets one outcome, which is `:absent` exactly when it names an item that isn't in
   the ranking. It then lists just those items.
-- An instruction yields to, or is held back by, only stronger ones that are honored or near.
-- It yields only if no order of the items comes within its leeway and keeps those, each within its
-  miss. It's `:impossible` only if no order at all comes within its leeway.
+- An instruction yields to, or is held back by, only stronger, binding ones.
+- An instruction yields only if no list that keeps the ones it yields to comes within its leeway.
+  It's `:impossible` only if no list at all does.
 - A near instruction's item is exactly its miss away, which is at least 1 and within its leeway. No
-  order gets it nearer and keeps those that hold it back, each within its miss.
-- A near pin's item is below the pin's place, unless every order that has it that far below would
-  take an honored or near instruction beyond its miss, or take the place below from a stronger near
-  pin that landed there.
+  list that keeps the instructions that hold it back gets it nearer.
 - Adding, removing or changing weaker instructions doesn't change whether one is honored or near, or
-  its miss. That's proved where it and the stronger ones keep their indexes.
-- A pin on a ranked item, for a place in the list, gets that place unless a stronger honored or
-  near instruction names that item or the one that got the place. Of two such pins for one place, on
-  different items, the lower priority is honored only if a third honored or near instruction names
-  one of their items, with at least the higher one's priority.
+  its miss. This is proved just for Texts, and where it and the stronger ones keep their indexes.
+
+**Proved of pins,** the last two just for Texts:
+- A near pin's item lands below the pin's place if it can. It can if some list has it there, keeps
+  every binding instruction, and leaves below each stronger pin that landed below.
+- If a pin's item and place are both in the list, the item gets that place, unless a stronger,
+  binding instruction names it or the item that got the place.
+- If two ranked items are pinned at one place, the lower priority isn't honored, unless a third
+  instruction interferes. That one has to be binding, name one of the two items, and have at least
+  the higher pin's priority.
+
+**Proved of explanations:**
 - Every item in the list has an explanation, with its true places, and no other item has one.
-- An explanation names only an honored or near instruction, and gives its miss. That's on the item
-  itself for `:instructed`, is on an item below it for `:carried`, and puts another directly after
-  it for `:found_room`.
+- An explanation names only a binding instruction, and gives that instruction's miss.
+- An `:instructed` reason names an instruction on the item itself. A `:carried` one names an
+  instruction on an item below it, and `:found_room` names one that gives it a follower.
 - An item that's `:unmoved` is where it was ranked. One that's `:pushed_down` or `:moved_up` went
   that way, and is told of exactly the items that passed it, or that it passed.
 
-**Checked on every call.** The code that fills the list isn't proved. Its list is checked before
-it's returned, and one that passes is proved to keep these promises, which the lines above on
-misses, pins and explanations rely on. One that didn't pass would be a panic.
-- The result holds exactly the input items.
-- Items that no honored or near instruction names keep their relative order.
-- Every instruction reported as honored is true of the final list, and every near one is within its
-  miss.
-
 **Only tested:**
-- That an instruction yields to, or is held back by, no more than it has to, strongest first, and
-  none if no list could do better; that one which is neither honored nor near changes nothing; and
-  how the rest of the list is filled. These are compared with a model that looks through every order
-  of up to seven items. On up to 26, they're tested by arranging again with instructions added or
-  taken away.
-- Which kind of reason an item is given, which instruction it names, and that a `:carried` one is on
-  the item's own group. These are compared with a model of the rules under Explanations.
+- An outcome names no instruction that the collision doesn't need, and lists them strongest first.
+  So it names none if no list could do better.
+- An instruction that isn't binding changes nothing.
+- Once near pins have their sides, each place goes to the best-ranked item that can have it.
+- An item's reason is the one that the rules under Explanations give, and a `:carried` one names an
+  instruction on its own group. The proofs don't say that the named instruction is what moved it.
 - The order of the items that an outcome or an explanation lists, and all the wording.
-- That a call finishes, and doesn't panic. test/growth.stet limits the time of bulk edits.
+- A call finishes, and doesn't panic. test/growth.stet limits the time of bulk edits, but some calls
+  take minutes. See Speed, and REVIEWS.md.
 
-The claims are in pins.stet and proved.stet, and the lemmas behind them are in src/proofs/. Those on
-pins and on weaker instructions are proved just for Texts. The proofs assume the claims of Stet's
-own libraries.
+The first three are compared with a model that looks through every order of up to seven items. On up
+to 26, they're tested by arranging again with instructions added or taken away. Reasons are compared
+with a model of their own.
+
+The claims are in pins.stet and proved.stet, and the lemmas behind them are in src/proofs/. The
+proofs assume the claims of Stet's own libraries.
