@@ -52,3 +52,64 @@ It's uncommon. Of 800 calls of this shape, with 8 to 14 groups, 17 took over 15 
   items under 1,000 random instructions took 0.3 s, or 0.4 s with any leeway.
 - From another project: empty, blank and look-alike names, a duplicate, an item after itself, and a
   CPU limit by `tasks.isolated`, which stopped a slow call on time.
+
+## 2027-01-08, at e89d891
+
+A second review, of what the first left out. One more bug of speed, with a different shape of input.
+I saw no wrong list, outcome or explanation, and no panic.
+
+### Bug: lifting the items of one long group takes minutes
+
+An editor keeps a long series in order, and another boosts each of its items.
+
+**Input.** Rank the Ints from 0 to 9,999 in order. With n = 1,500, and no leeway, pass:
+1. For each item from 1 to n - 1, `:after(item - 1)`, at priority 10.
+2. For each item from 0 to n - 1, `:lift(5)`, at priority 0.
+
+**The right answer** comes in seconds. README.md says, "Unless groups compete for places, the time
+grows with about the square of the number of instructions", and that 3,000 instructions of a bulk
+edit take a second. It advises a CPU limit for dozens of groups. This call has one group, and no
+item outside it is named. The answer's size doesn't explain the time: its outcomes hold 1.1 million
+indexes, and README.md's 2,000 in the top hundred gave 2 million in 4 s.
+
+**What it did.** Built by `stet build`, `arrange` took 195 s on an idle machine, for 1,500 honored
+and 1,499 yielded outcomes. The time grows with at least the cube of n:
+
+| n | 250 | 500 | 1,000 | 1,500 |
+|-|-|-|-|-|
+| Time | 0.6 s | 6 s | 62 s | 195 s |
+
+It isn't new: at n = 1,000, the build before leeway, e9241c1, takes 59 s. Instructions on items
+outside the group are slow too. The last three rows below also pin item 0 first, at priority 10.
+
+| Change to the input, at n = 1,000 | Time |
+|-|-|
+| Without step 1, or without step 2 | under 0.2 s |
+| In step 2, lift only item 999 | 0.1 s |
+| As step 2, give items 5,000 to 5,999 `:keep_in_top(100)` | 44 s |
+| As step 2, give item 5,000 + i `:pin(3 * i + 1)` with `any_distance`, for i from 0 to 299 | 40 s |
+
+The last row is the ticket's "a few hundred near pins among 10,000 items". If step 1 pins each item
+where it was ranked, and doesn't group them, the last two rows take 0.4 s and 3 s.
+
+It takes a group of several hundred items. Of 200 calls with one to five groups, of up to about 200
+items in all, among 300 instructions with any leeway, the slowest took 12 s.
+
+### Known gaps, for the owner to decide
+No new ones. The first review's losing pin above the winner, and both explanations in NOTES.md,
+still behave as it says.
+
+### What I tried
+- Which instruction gets the credit, and the wording: 840,000 explanations from 100,000 random calls
+  on 2 to 40 items, against a separate model of the rules in README.md and NOTES.md. All agreed.
+- The tickets' promises that nothing else changes, against the builds before them. 26,609 calls with
+  no near pin, and 40,000 with no leeway, gave the same lists, outcomes and explanations.
+- 20,000 calls, each changed in three ways. Weaker instructions put first, which the proof leaves
+  out, changed no stronger one's kind of outcome or miss. Dropping those that don't bind, or passing
+  every instruction twice, changed no list and no explanation's words.
+- 2,000 timed mixes of bulk edits on 300 items each, with no group or up to three pairs. The slowest
+  took 4 s. Five timings from README.md's Speed section came within three times what it says, with
+  four calls running at once. Describing every one of a million items took 17 s.
+- From another project: README.md's two examples, which print what it shows; items that are
+  variants, tuples, lists and records; clearing the inputs before `explain`; and `stet release`,
+  which passed.
