@@ -1,12 +1,5 @@
 # Notes
 
-## Open questions about the spec
-- Should a near pin keep the place below from a *weaker* instruction that needs it? Of a to h, pin g
-  at 3, then h at 3 with leeway 1, then f at 4. The ticket on landing below gives only a stronger
-  instruction as an example of what sends a pin above, but rules 4 and 5 say that f gets its place,
-  since h is just as near in second. Those rules are kept, so the list is a h g f b c d e. Keeping h
-  fourth would mean changing them, so that f yields.
-
 ## Rules that must always hold
 1. I get back exactly the items that I passed in: none lost, none added, none repeated.
 2. Items that no instruction touches stay in the order that they were ranked in. An instruction

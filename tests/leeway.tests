@@ -166,6 +166,12 @@ test "a near pin lands above if a stronger or a weaker instruction needs it ther
   expect result.outcomes == [:honored, :near(1, [0]), :honored]
 }
 
+test "a weaker pin that needs the place below gets it" {
+  result = a_to_h([ask('g', :pin(3), 9), ask('h', :pin(3), 5, leeway: 1), ask('f', :pin(4))])
+  expect spelled(result) == "ahgfbcde"
+  expect result.outcomes == [:honored, :near(1, [0]), :honored]
+}
+
 test "a pin that lands above gets no credit if it moved nothing" {
   result = a_to_h([ask('h', :pin(8), 9), ask('g', :pin(8), leeway: 1)])
   expect told(result, 'g') == "7. g: as ranked"
