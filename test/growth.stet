@@ -4,6 +4,8 @@
 import pins { Action, Count, Instruction, any_distance }
 import random { Rng }
 
+import ./support/yardstick
+
 const item_count = 5000
 const category_size = 500
 const max_yardsticks = 40
@@ -87,16 +89,6 @@ fn pairs_of_edits() -> List<(Edit, Edit)> {
   pairs + crowded_pairs
 }
 
-// The time to index a category sixteen times for each of its items.
-fn measure_yardstick(category: [Int]) -> Duration {
-  start = Clock.monotonic()
-  for _ in 0..16 * category.size {
-    if Set.of(category).size != category.size { panic("the items are distinct") }
-  }
-
-  Clock.monotonic() - start
-}
-
 fn check_time(first: Edit, second: Edit, leeway: Count, edit rng: Rng) {
   ranked = List.filled_by(item_count, rank => Int(rank))
   var shuffled = copy ranked
@@ -105,7 +97,7 @@ fn check_time(first: Edit, second: Edit, leeway: Count, edit rng: Rng) {
     + second.instructions_for(shuffled.last_items(category_size), leeway)
 
   yardsticks = if leeway == 0 { max_yardsticks } else { max_yardsticks_with_leeway }
-  limit = measure_yardstick(shuffled.first_items(category_size)) * yardsticks
+  limit = yardstick.measure(shuffled.first_items(category_size)) * yardsticks
   start = Clock.monotonic()
   _ = pins.arrange(ranked, instructions)
   took = Clock.monotonic() - start

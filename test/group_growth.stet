@@ -1,0 +1,124 @@
+// Makes bulk edits that collide with kept-together items, in each combination, and checks that the
+// time stays within a multiple of the square of the number of instructions.
+
+import pins { Instruction, any_distance }
+import random
+
+import ./support/series { ask_each, chain, numbers, runs }
+import ./support/yardstick
+
+const series_size = 400
+const max_yardsticks = 120
+
+data TooSlow { count: Int }
+
+type Judge { too_slow: Int = 0 }
+
+fn Judge.time(edit self, name: Str, item_count: Size, instructions: [Instruction<Int>]) {
+  limit = yardstick.measure(numbers(1, series_size)) * max_yardsticks
+  start = Clock.monotonic()
+  _ = pins.arrange(numbers(1, item_count), instructions)
+  took = Clock.monotonic() - start
+  Console.print("{took.ms()} of {limit.ms()} ms: {name}")
+  if took > limit { @too_slow += 1 }
+}
+
+// The order in which the instructions that tie a series together are passed.
+type Tying = forward | backward | shuffled
+
+fn Tying.links(self, items: [Int]) -> List<Instruction<Int>> {
+  var links = chain(items), rng = random.new(1)
+  match self {
+    :forward => {}
+    :backward => links.reverse()
+    :shuffled => rng.shuffle(edit links)
+  }
+
+  links
+}
+
+// What limits a series, which is ranked first, before the bulk edit comes.
+type Holding =
+  | nothing
+  | pinned_first
+  | pinned_lower
+  | each_in_top
+  | each_in_top_before_tying
+  | two_others_pinned
+
+fn Holding.instructions(self, items: [Int]) -> List<Instruction<Int>> {
+  match self {
+    :nothing => []
+    :pinned_first => ask_each(items[..1], _ => :pin(1), 10)
+    :pinned_lower => ask_each(items[..1], _ => :pin(items.size / 4), 10)
+    :each_in_top => ask_each(items, _ => :keep_in_top(items.size), 5)
+    :each_in_top_before_tying => ask_each(items, _ => :keep_in_top(items.size), 20)
+    :two_others_pinned => ask_each(numbers(items.size + 1, items.size + 2), at => :pin(at + 1), 20)
+  }
+}
+
+type Edit = lift_members | lower_members | boost_others | near_pin_others | close_ring
+
+fn Edit.instructions(self, items: [Int]) -> List<Instruction<Int>> {
+  others = numbers(items.size + 3, items.size + 2 + items.size / 2)
+  match self {
+    :lift_members => ask_each(items, _ => :lift(5))
+    :lower_members => ask_each(items, _ => :lower(items.size), 0, any_distance)
+    :boost_others => ask_each(others, _ => :keep_in_top(items.size / 2))
+    :near_pin_others => ask_each(others, at => :pin(2 * at + 1), 0, any_distance)
+    :close_ring => ask_each(items.map(_ => items[0]), _ => :after(items[items.size - 1]))
+  }
+}
+
+fn time_one_series(edit judge: Judge) {
+  items = numbers(1, series_size)
+  for tying in Tying.all {
+    for holding in Holding.all {
+      for bulk in Edit.all {
+        // The list is too short to have room for a second copy of the series.
+        judge.time(
+          "{tying}, {holding}, {bulk}",
+          series_size * 7 / 4,
+          tying.links(items) + holding.instructions(items) + bulk.instructions(items),
+        )
+      }
+    }
+  }
+}
+
+fn time_small_groups(edit judge: Judge) {
+  for (smallest, largest) in [(1, 4), (2, 2), (2, 7)] {
+    groups = runs(series_size / 2, smallest, largest)
+    for place in [1, 2500, 5000] {
+      judge.time(
+        "groups of {smallest} to {largest} pinned at {place}",
+        5000,
+        groups.flat_map(group => chain(group))
+          + ask_each(groups.map(group => group[0]), _ => :pin(place), 0, any_distance),
+      )
+    }
+  }
+}
+
+fn time_groups_among_pins(edit judge: Judge) {
+  for count in [8, 10, 12] {
+    groups = runs(count, 2, 7)
+    for step in [7, 37] {
+      judge.time(
+        "{count} groups among pins {step} apart",
+        5000,
+        groups.flat_map(group => chain(group))
+          + ask_each(groups.map(group => group[0]), at => :keep_in_top(5 * count + 2 * at), 10)
+          + ask_each(numbers(1001, 1150), at => :pin(1 + step * at % 151), 0, any_distance),
+      )
+    }
+  }
+}
+
+fn main() {
+  var judge = Judge {}
+  time_one_series(edit judge)
+  time_small_groups(edit judge)
+  time_groups_among_pins(edit judge)
+  if judge.too_slow > 0 { fail TooSlow { count: judge.too_slow } }
+}
