@@ -5,6 +5,7 @@ import ./block { Block }
 import ./packing { Spot }
 import ./proofs/seating { name_only_ranks_below }
 import ./rule { Rule, Window, named_ranks }
+import ./trial
 
 // If the clash has more items than the stretch of slots that they're kept in, it only needs the
 // rules that keep them there. This drops the other suspects, weakest first.
@@ -51,16 +52,13 @@ fn idle_limits(limits: [Limit], stretch: Window, loser: Size, size: Size) -> Lis
   idle
 }
 
-// A way to meet some rules. A spot's id is the index of its block.
-pub data Placement { blocks: List<Block>, spots: List<Spot> }
-
 // Returns the sources of more rules that a clash needs, given a placement that meets all of its
 // rules but `winner`.
 //
 // The winner's item has strayed from its window. It could have any lone item's slot in there, and
 // that item could have another's, and so on until the last takes the stray's slot. If that breaks
 // just one rule, the clash needs that rule too.
-pub fn also_needed(winner: Rule, others: [Rule], placement: Placement) -> List<Size> {
+pub fn also_needed(winner: Rule, others: [Rule], placement: trial.Placement) -> List<Size> {
   limits = limits_on_lone_items(others + [winner])
   stray = limits.get(winner.rank) else return []
   stray_slot = placement.slot_for(winner.rank)
@@ -87,18 +85,6 @@ pub fn also_needed(winner: Rule, others: [Rule], placement: Placement) -> List<S
 
     reach = reach.span(window_of(own))
   }
-}
-
-// A lone item that isn't placed can have any free slot.
-fn Placement.slot_for(self, rank: Size) -> Int {
-  if @spots.first_where(spot => @blocks[spot.id].head() == rank) is some(own) { return own.start }
-
-  var free = 0
-  for spot in @spots {
-    if spot.start == free { free += @blocks[spot.id].size() }
-  }
-
-  free
 }
 
 // A rule that keeps its item inside a window.

@@ -2,13 +2,12 @@
 
 part proofs/settle
 
-import ./blame { Placement }
-import ./block { Block, Clash, block_is_seated_whole, share_no_item }
+import ./blame
+import ./block { Clash }
 import ./instruction { Count }
-import ./packing { Piece }
-import ./proofs/fit { Packing, cannot_fit }
 import ./proofs/seating { Seating, is_clash, is_ruled_out, is_shut_out, name_only_ranks_below }
 import ./rule { Demand, Rule }
+import ./trial { try_together }
 
 // The lists hold a rule's winners: the sources of the rules that keep it from a smaller miss, or
 // outside its leeway, strongest first. There are none if no list at all could do better.
@@ -185,24 +184,6 @@ fn winners_over(loser: Rule, take suspects: List<Rule>, size: Size) -> List<Size
   }
 
   winners.reversed().map(rule => rule.source)
-}
-
-type Trial = fits(Placement) | clashes(Clash)
-
-fn try_together(newcomer: Rule, others: [Rule], size: Size) -> Trial {
-  proved require name_only_ranks_below(size, others + [newcomer])
-  claim if result is :clashes(clash) { is_clash(clash.ranks, others + [newcomer], size) }
-
-  blocks = block.join(others + [newcomer], size) catch clash { return :clashes(clash) }
-  pieces = block.pieces_of(blocks)
-  match packing.pack(pieces, 0) {
-    :fits(spots) => :fits(Placement { blocks, spots })
-    :jammed(jam) => {
-      ranks = jam.flat_map(id => blocks[id].ranks)
-      proof jam_is_clash(jam, pieces, blocks, ranks, others + [newcomer], size)
-      :clashes(Clash { ranks })
-    }
-  }
 }
 
 fn involved_in(clash: Clash, rules: [Rule]) -> List<Rule> {
