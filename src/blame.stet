@@ -1,11 +1,10 @@
 // Shortcuts for finding which rules a clash needs. Without them, each suspect of each loser costs a
-// search. They cover only lone items, which no rule ties to another.
+// search. These cover lone items, which no rule ties to another, and group_blame covers the rest.
 
 import ./block { Block }
-import ./packing { Spot }
 import ./proofs/seating { name_only_ranks_below }
 import ./rule { Rule, Window, named_ranks }
-import ./trial
+import ./trial { Placement }
 
 // If the clash has more items than the stretch of slots that they're kept in, it only needs the
 // rules that keep them there. This drops the other suspects, weakest first.
@@ -55,17 +54,32 @@ fn idle_limits(limits: [Limit], stretch: Window, loser: Size, size: Size) -> Lis
 // Returns the sources of more rules that a clash needs, given a placement that meets all of its
 // rules but `winner`.
 //
-// The winner's item has strayed from its window. It could have any lone item's slot in there, and
-// that item could have another's, and so on until the last takes the stray's slot. If that breaks
-// just one rule, the clash needs that rule too.
-pub fn also_needed(winner: Rule, others: [Rule], placement: trial.Placement) -> List<Size> {
+// The winner's item has strayed from its window. A lone item within its reach could take the
+// stray's slot. If that breaks just one rule, the clash needs that rule too.
+pub fn also_needed(winner: Rule, others: [Rule], placement: Placement) -> List<Size> {
   limits = limits_on_lone_items(others + [winner])
-  stray = limits.get(winner.rank) else return []
+  reach = reach_from(window_of(limits.get(winner.rank) else return []), limits, placement)
   stray_slot = placement.slot_for(winner.rank)
+  placement.spots.filter_map(spot => {
+    if not reach.has(spot.start) { return none }
+    own = try limits.get(placement.blocks[spot.id].head())
+    [broken] = own.filter(limit => not limit.window.has(stray_slot)) else return none
+    broken.source
+  })
+}
 
-  var needed = List<Size>(), reach = window_of(stray)
+// Returns the slots that would each make room for a stray if they were free, or none unless it's a
+// lone item. The placement meets all the rules on other items.
+pub fn reach_of(stray: Size, rules: [Rule], placement: Placement) -> Window? {
+  limits = limits_on_lone_items(rules)
+  reach_from(window_of(try limits.get(stray)), limits, placement)
+}
+
+// The stray could have any lone item's slot in its window, and that item could have another's, and
+// so on.
+fn reach_from(window: Window, limits: Map<Size, List<Limit>>, placement: Placement) -> Window {
   spots = placement.spots
-  var top = spots.partition_point(spot => spot.start < reach.first), bottom = top
+  var reach = window, top = spots.partition_point(spot => spot.start < window.first), bottom = top
   loop {
     // The spots from `top` up to `bottom` have been visited.
     spot = if bottom < spots.size and reach.has(spots[bottom].start) {
@@ -75,14 +89,10 @@ pub fn also_needed(winner: Rule, others: [Rule], placement: trial.Placement) -> 
       top -= 1
       spots[top]
     } else {
-      return needed
+      return reach
     }
 
     own = limits.get(placement.blocks[spot.id].head()) else continue
-    if own.filter(limit => not limit.window.has(stray_slot)) is [broken] {
-      needed.push(broken.source)
-    }
-
     reach = reach.span(window_of(own))
   }
 }

@@ -2,6 +2,7 @@
 
 import ./rule { Demand }
 import ./trial
+import ./packing
 
 fn inside(first: Int, last: Int) -> Demand { :inside(Window { first, last }) }
 

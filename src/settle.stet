@@ -4,10 +4,11 @@ part proofs/settle
 
 import ./blame
 import ./block { Clash }
+import ./group_blame
 import ./instruction { Count }
 import ./proofs/seating { Seating, is_clash, is_ruled_out, is_shut_out, name_only_ranks_below }
 import ./rule { Demand, Rule }
-import ./trial { try_together }
+import ./trial { Placement, try_together }
 
 // The lists hold a rule's winners: the sources of the rules that keep it from a smaller miss, or
 // outside its leeway, strongest first. There are none if no list at all could do better.
@@ -153,7 +154,7 @@ fn winners_over(loser: Rule, take suspects: List<Rule>, size: Size) -> List<Size
     any rule in old suspects { rule.source == source }
   }
 
-  var winners = List<Rule>(), needed = Set<Size>()
+  var winners = List<Rule>(), needed = needed_at_first_sight(loser, suspects, size)
   while suspects.pop() is some(weakest) {
     decreases suspects.size
     invariant every rule in suspects { (old suspects).has(rule) }
@@ -178,12 +179,39 @@ fn winners_over(loser: Rule, take suspects: List<Rule>, size: Size) -> List<Size
       }
       :fits(placement) => {
         winners.push(weakest)
-        needed.extend(blame.also_needed(weakest, others + [loser], placement))
+        add_needed(edit needed, weakest, others + [loser], placement, size)
       }
     }
   }
 
   winners.reversed().map(rule => rule.source)
+}
+
+// Among groups, the loser is a better start for the shortcuts than the weakest suspect may be.
+fn needed_at_first_sight(loser: Rule, suspects: [Rule], size: Size) -> Set<Size> {
+  proved require name_only_ranks_below(size, suspects + [loser])
+
+  var needed = Set<Size>()
+  if suspects.any(rule => rule.demand is :after(_))
+      and try_together(suspects[0], suspects[1..], size) is :fits(placement) {
+    add_needed(edit needed, loser, suspects, placement, size)
+  }
+
+  needed
+}
+
+// The placement meets all of a clash's rules but `broken`, so the clash needs that one. This adds
+// its source, and those of any others that the placement shows to be needed.
+pub fn add_needed(
+  edit needed: Set<Size>,
+  broken: Rule,
+  others: [Rule],
+  placement: Placement,
+  size: Size,
+) {
+  needed.add(broken.source)
+  needed.extend(blame.also_needed(broken, others, placement))
+  needed.extend(group_blame.also_needed(broken, others, placement, needed, size))
 }
 
 fn involved_in(clash: Clash, rules: [Rule]) -> List<Rule> {

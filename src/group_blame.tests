@@ -1,0 +1,49 @@
+// No outcome shows this shortcut, only the time that blaming a group takes. settle.tests checks
+// that it never calls a rule needed by mistake.
+
+import ./rule { Demand }
+
+fn inside(first: Int, last: Int) -> Demand { :inside(Window { first, last }) }
+
+// Each row is a rank and a demand on it, for a list of ten. The last is the one that's broken.
+fn needed_with_last(rows: [(Size, Demand)]) -> List<Size> {
+  [broken, ..] = rows.reversed() else panic("there are rows")
+  loser = Rule { source: rows.size - 1, rank: broken.0, demand: broken.1 }
+  others = List.filled_by(rows.size - 1, source => {
+    Rule { source, rank: rows[source].0, demand: rows[source].1 }
+  })
+
+  :fits(placement) = trial.try_together(others[0], others[1..], 10) else panic("the others fit")
+  needed = also_needed(loser, others, placement, Set(), 10)
+  Set.of(needed).keys().filter(source => source != loser.source).sorted()
+}
+
+// Items 0 to 4 are tied together by the first four rules.
+const series: List<(Size, Demand)> = [
+  (1, :after(0)),
+  (2, :after(1)),
+  (3, :after(2)),
+  (4, :after(3)),
+]
+
+test "an item that's wanted too high needs just the ties that hold it down" {
+  expect needed_with_last(series + [(3, inside(0, 1))]) == [1, 2]
+}
+
+test "a lone item needs the ties that cover its window, and the pin that holds them there" {
+  expect needed_with_last(series + [(0, inside(0, 0)), (9, inside(0, 2))]) == [0, 1, 4]
+}
+
+test "a tie that's given twice isn't needed" {
+  expect needed_with_last(series + [(2, :after(1)), (3, inside(0, 1))]) == [2]
+}
+
+test "a ring needs every tie" {
+  expect needed_with_last(series + [(0, :after(4))]) == [0, 1, 2, 3]
+}
+
+test "a pair slides up to let another in, if the pair above it is split" {
+  pairs: List<(Size, Demand)> = [(1, :after(0)), (3, :after(2)), (5, :after(4))]
+  limits: List<(Size, Demand)> = [(0, inside(0, 0)), (2, inside(0, 2)), (4, inside(0, 3))]
+  expect needed_with_last(pairs + limits) == [0, 1, 3, 4]
+}
