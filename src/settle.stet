@@ -8,7 +8,7 @@ import ./group_blame
 import ./instruction { Count }
 import ./proofs/seating { Seating, is_clash, is_ruled_out, is_shut_out, name_only_ranks_below }
 import ./rule { Demand, Rule }
-import ./trial { Placement, try_together }
+import ./trial { Hints, Placement, try_together }
 
 // The lists hold a rule's winners: the sources of the rules that keep it from a smaller miss, or
 // outside its leeway, strongest first. There are none if no list at all could do better.
@@ -37,7 +37,7 @@ pub fn settle(rules: [Rule], size: Size) -> Settlement {
   claim result.is_for(rules, size) and result.blames_earlier_winners(rules)
   claim result.is_justified(rules, size)
 
-  var verdicts = Map<Size, Verdict>(), binding = List<Rule>()
+  var verdicts = Map<Size, Verdict>(), binding = List<Rule>(), hints = Hints {}
 
   // In a bulk edit, each rule misses by about as much as the last one that asked for the same.
   var last_misses = Map<Demand, Count>()
@@ -46,7 +46,7 @@ pub fn settle(rules: [Rule], size: Size) -> Settlement {
     invariant Settlement { verdicts, binding }.blames_earlier_winners(rules[..at])
     invariant Settlement { verdicts, binding }.is_justified(rules[..at], size)
 
-    verdict = judge(rule, binding, size, last_misses.get(rule.demand) else 1)
+    verdict = judge(rule, binding, size, last_misses.get(rule.demand) else 1, edit hints)
     if verdict is :near(miss, _) { last_misses[rule.demand] = miss }
     spec stronger = binding
     if verdict.miss() is some(miss) { binding.push(rule.widened(miss, size)) }
@@ -66,30 +66,38 @@ pub fn grant(wishes: [Rule], binding: [Rule], size: Size) -> List<Rule> {
     result.has(wish) or is_ruled_out(at, wishes, result, binding, size)
   }
 
-  var granted = List<Rule>()
+  var granted = List<Rule>(), hints = Hints {}
   for next, wish in wishes {
     invariant every rule in granted { wishes[..next].has(rule) }
 
-    if try_together(wish, binding + granted[..], size) is :fits(_) { granted.push(wish) }
+    if hints.try_and_update(wish, binding + granted[..], size) is :fits(_) { granted.push(wish) }
   }
 
   granted
 }
 
-// `likely_miss` only decides how many searches this takes.
-fn judge(rule: Rule, binding: [Rule], size: Size, likely_miss: Count) -> Verdict {
+// `likely_miss` and `hints` only decide how long this takes.
+fn judge(
+  rule: Rule,
+  binding: [Rule],
+  size: Size,
+  likely_miss: Count,
+  edit hints: Hints,
+) -> Verdict {
   proved require name_only_ranks_below(size, binding + [rule])
   claim result.is_justified(rule, binding, size)
   claim every source in result.winners() {
     any winner in binding { winner.source == source }
   }
 
-  :clashes(in_full) = try_together(rule, binding, size) else return :honored
-  if rule.leeway == 0 { return :lost(winners_in(in_full, rule, binding, size)) }
+  :clashes(in_full) = hints.try_and_update(rule, binding, size) else return :honored
+  if rule.leeway == 0 {
+    return :lost(winners_in(in_full, rule, binding, size, hints))
+  }
 
   widest = rule.widened(rule.leeway, size)
-  if try_together(widest, binding, size) is :clashes(clash) {
-    return :lost(winners_in(clash, widest, binding, size))
+  if hints.try_and_update(widest, binding, size) is :clashes(clash) {
+    return :lost(winners_in(clash, widest, binding, size, hints))
   }
 
   // There's a list for `miss`, and `clash` shows that there's none for `too_near`. The guesses move
@@ -100,7 +108,7 @@ fn judge(rule: Rule, binding: [Rule], size: Size, likely_miss: Count) -> Verdict
     invariant too_near < miss <= rule.leeway
 
     guess: Count = if too_near < next < miss { Int(next) } else { too_near + (miss - too_near) / 2 }
-    if try_together(rule.widened(guess, size), binding, size) is :clashes(found) {
+    if hints.try_and_update(rule.widened(guess, size), binding, size) is :clashes(found) {
       too_near = guess
       clash = found
       next = guess + stride
@@ -112,10 +120,10 @@ fn judge(rule: Rule, binding: [Rule], size: Size, likely_miss: Count) -> Verdict
     stride = min(2 * stride, i128(miss))
   }
 
-  :near(miss, winners_in(clash, rule.widened(too_near, size), binding, size))
+  :near(miss, winners_in(clash, rule.widened(too_near, size), binding, size, hints))
 }
 
-fn winners_in(clash: Clash, loser: Rule, binding: [Rule], size: Size) -> List<Size> {
+fn winners_in(clash: Clash, loser: Rule, binding: [Rule], size: Size, hints: Hints) -> List<Size> {
   proved require name_only_ranks_below(size, binding + [loser])
   proved require is_clash(clash.ranks, binding + [loser], size)
   claim is_shut_out(loser, result, binding, size)
@@ -123,7 +131,7 @@ fn winners_in(clash: Clash, loser: Rule, binding: [Rule], size: Size) -> List<Si
     any rule in binding { rule.source == source }
   }
 
-  winners_over(loser, suspects_in(clash, loser, binding, size), size)
+  winners_over(loser, suspects_in(clash, loser, binding, size), size, hints)
 }
 
 // Returns some binding rules that are enough to shut the loser out.
@@ -146,7 +154,7 @@ fn suspects_in(clash: Clash, loser: Rule, binding: [Rule], size: Size) -> List<R
 }
 
 // Drops each suspect that the loser would lose without, weakest first.
-fn winners_over(loser: Rule, take suspects: List<Rule>, size: Size) -> List<Size> {
+fn winners_over(loser: Rule, take suspects: List<Rule>, size: Size, hints: Hints) -> List<Size> {
   proved require name_only_ranks_below(size, suspects + [loser])
   proved require cannot_all_hold(suspects + [loser], size)
   claim is_shut_out(loser, result, old suspects, size)
@@ -154,7 +162,7 @@ fn winners_over(loser: Rule, take suspects: List<Rule>, size: Size) -> List<Size
     any rule in old suspects { rule.source == source }
   }
 
-  var winners = List<Rule>(), needed = needed_at_first_sight(loser, suspects, size)
+  var winners = List<Rule>(), needed = needed_at_first_sight(loser, suspects, size, hints)
   while suspects.pop() is some(weakest) {
     decreases suspects.size
     invariant every rule in suspects { (old suspects).has(rule) }
@@ -188,12 +196,12 @@ fn winners_over(loser: Rule, take suspects: List<Rule>, size: Size) -> List<Size
 }
 
 // Among groups, the loser is a better start for the shortcuts than the weakest suspect may be.
-fn needed_at_first_sight(loser: Rule, suspects: [Rule], size: Size) -> Set<Size> {
+fn needed_at_first_sight(loser: Rule, suspects: [Rule], size: Size, hints: Hints) -> Set<Size> {
   proved require name_only_ranks_below(size, suspects + [loser])
 
   var needed = Set<Size>()
   if suspects.any(rule => rule.demand is :after(_))
-      and try_together(suspects[0], suspects[1..], size) is :fits(placement) {
+      and try_together(suspects[0], suspects[1..], size, hints) is :fits(placement) {
     add_needed(edit needed, loser, suspects, placement, size)
   }
 
