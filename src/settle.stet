@@ -7,6 +7,7 @@ import ./block { Clash }
 import ./group_blame
 import ./instruction { Count }
 import ./proofs/seating { Seating, is_clash, is_ruled_out, is_shut_out, name_only_ranks_below }
+import ./replay
 import ./rule { Demand, Rule }
 import ./trial { Hints, Placement, try_together }
 
@@ -153,6 +154,9 @@ fn suspects_in(clash: Clash, loser: Rule, binding: [Rule], size: Size) -> List<R
   involved
 }
 
+// A shortcut through a run of dropped suspects costs about as much as this many trials.
+const long_run = 8
+
 // Drops each suspect that the loser would lose without, weakest first.
 fn winners_over(loser: Rule, take suspects: List<Rule>, size: Size, hints: Hints) -> List<Size> {
   proved require name_only_ranks_below(size, suspects + [loser])
@@ -163,6 +167,7 @@ fn winners_over(loser: Rule, take suspects: List<Rule>, size: Size, hints: Hints
   }
 
   var winners = List<Rule>(), needed = needed_at_first_sight(loser, suspects, size, hints)
+  var dropped_in_a_row = 0
   while suspects.pop() is some(weakest) {
     decreases suspects.size
     invariant every rule in suspects { (old suspects).has(rule) }
@@ -184,8 +189,16 @@ fn winners_over(loser: Rule, take suspects: List<Rule>, size: Size, hints: Hints
           suspects + winners + [loser],
           size,
         )
+
+        dropped_in_a_row += 1
+        if dropped_in_a_row == long_run {
+          rules = suspects[..] + winners.reversed()[..]
+          dropped = replay.dropped_next(loser, rules, needed, size)
+          suspects = without(Set.of(dropped), suspects, winners, loser, size)
+        }
       }
       :fits(placement) => {
+        dropped_in_a_row = 0
         winners.push(weakest)
         add_needed(edit needed, weakest, others + [loser], placement, size)
       }
@@ -193,6 +206,26 @@ fn winners_over(loser: Rule, take suspects: List<Rule>, size: Size, hints: Hints
   }
 
   winners.reversed().map(rule => rule.source)
+}
+
+// Returns the suspects that a shortcut hasn't dropped. It isn't proved, so a search has to bear it
+// out.
+fn without(
+  dropped: Set<Size>,
+  suspects: [Rule],
+  winners: [Rule],
+  loser: Rule,
+  size: Size,
+) -> List<Rule> {
+  proved require name_only_ranks_below(size, suspects + winners + [loser])
+  claim every rule in result { suspects.has(rule) }
+  claim cannot_all_hold(result + winners + [loser], size)
+
+  fewer = suspects.filter(rule => not dropped.has(rule.source))
+  others = fewer[..] + winners
+  :clashes(clash) = try_together(loser, others, size) else panic("the loser still loses")
+  proof involved_rules_cannot_hold(clash.ranks, others + [loser], fewer + winners + [loser], size)
+  fewer
 }
 
 // Among groups, the loser is a better start for the shortcuts than the weakest suspect may be.

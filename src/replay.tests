@@ -1,0 +1,36 @@
+// No outcome shows this shortcut. settle.tests checks that it drops just what the searches would.
+
+import ./rule { Demand }
+
+fn inside(first: Int, last: Int) -> Demand { :inside(Window { first, last }) }
+
+// Each row is a rank and a demand on it, for a list of ten. The last is the loser.
+fn dropped_for_last(rows: [(Size, Demand)], known: [Size] = []) -> List<Size> {
+  rules = List.filled_by(rows.size, source => {
+    Rule { source, rank: rows[source].0, demand: rows[source].1 }
+  })
+
+  dropped_next(rules[rules.size - 1], rules[..rules.size - 1], Set.of(known), 10)
+}
+
+const series: List<(Size, Demand)> = [
+  (1, :after(0)),
+  (2, :after(1)),
+  (3, :after(2)),
+  (4, :after(3)),
+]
+
+test "a series is cut back until it no longer fills the loser's window" {
+  expect dropped_for_last([(0, inside(0, 0))] + series + [(9, inside(0, 2))]) == [3, 4]
+}
+
+test "it goes on past a rule that's known to be needed, and stops at one that isn't" {
+  rows = series + [(0, inside(0, 0)), (9, inside(0, 2))]
+  expect dropped_for_last(rows).is_empty()
+  expect dropped_for_last(rows, known: [4]) == [2, 3]
+}
+
+test "a part that's cut off takes its stronger rules with it" {
+  rows: List<(Size, Demand)> = [(4, :after(3)), (1, :after(0)), (2, :after(1)), (3, :after(2))]
+  expect dropped_for_last(rows + [(2, inside(0, 1))]) == [0, 3]
+}
