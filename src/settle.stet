@@ -4,6 +4,7 @@ part proofs/settle
 
 import ./blame
 import ./block { Clash }
+import ./forecast
 import ./group_blame
 import ./instruction { Count }
 import ./proofs/seating { Seating, is_clash, is_ruled_out, is_shut_out, name_only_ranks_below }
@@ -167,7 +168,7 @@ fn winners_over(loser: Rule, take suspects: List<Rule>, size: Size, hints: Hints
   }
 
   var winners = List<Rule>(), needed = needed_at_first_sight(loser, suspects, size, hints)
-  var dropped_in_a_row = 0
+  var dropped_in_a_row = 0, is_first_run = true
   while suspects.pop() is some(weakest) {
     decreases suspects.size
     invariant every rule in suspects { (old suspects).has(rule) }
@@ -193,8 +194,15 @@ fn winners_over(loser: Rule, take suspects: List<Rule>, size: Size, hints: Hints
         dropped_in_a_row += 1
         if dropped_in_a_row == long_run {
           rules = suspects[..] + winners.reversed()[..]
-          dropped = replay.dropped_next(loser, rules, needed, size)
+          foreseen = if is_first_run {
+            forecast.all_dropped(loser, rules, needed, size)
+          } else {
+            none
+          }
+
+          dropped = foreseen else replay.dropped_next(loser, rules, needed, size)
           suspects = without(Set.of(dropped), suspects, winners, loser, size)
+          is_first_run = false
         }
       }
       :fits(placement) => {

@@ -25,6 +25,7 @@ pub fn Train.then(self, next: Train) -> Train? {
 // Whether the trains can follow this one in order, with up to two loose ones anywhere among them.
 pub fn Train.leaves_room_for(self, trains: [Train], loose: [Train]) -> Bool {
   require loose.size <= 2
+  claim terminates
 
   if trains.first() is some(next) {
     longer = @then(next) else return false

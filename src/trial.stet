@@ -44,6 +44,16 @@ pub fn Placement.slot_for(self, rank: Size) -> Int {
   free
 }
 
+// Returns the slot of each item that's placed, by rank.
+pub fn Placement.slots(self) -> Map<Size, Int> {
+  var slots = Map<Size, Int>()
+  for spot in @spots {
+    for offset, rank in @blocks[spot.id].ranks { slots[rank] = spot.start + offset }
+  }
+
+  slots
+}
+
 // Where each group started in the latest placement, by the rank of its first item. It can take a
 // long search to fit groups between other items, and one more rule seldom has to move them.
 pub data Hints { starts: Map<Size, Int> = Map() }
