@@ -13,7 +13,7 @@ import ./block { Block }
 import ./proofs/seating { name_only_ranks_below }
 import ./rule { Rule, Window, named_ranks }
 import ./settle { add_needed }
-import ./trial { Placement, Trial, try_together }
+import ./trial { Placement, Trial, try_briefly }
 
 // Each half gives up after this many binary searches, which bounds what a failed forecast costs.
 const max_rounds = 6
@@ -38,17 +38,19 @@ fn Forecast.left_at(self, count: Size) -> List<Rule> {
   @rules[..count] + @rules[count..].filter(rule => @needed.has(rule.source))[..]
 }
 
-fn Forecast.trial_at(self, count: Size) -> Trial { try_together(@loser, @left_at(count), @size) }
+// These rules may include blocks that a clash would have left out, and be much harder to pack. So
+// a forecast makes no long search.
+fn Forecast.trial_at(self, count: Size) -> Trial? { try_briefly(@left_at(count) + [@loser], @size) }
 
 // Adds to `needed` until the loser loses to just those. Returns false if it gives up.
 fn Forecast.find_winners(edit self) -> Bool {
   var enough = @rules.size
   for _ in 0..max_rounds {
-    :fits(first) = @trial_at(0) else return true
+    :fits(first) = (@trial_at(0) else return false) else return true
     var too_few: Size = 0, placement = first
     while enough - too_few > 1 {
       guess = too_few + (enough - too_few) / 2
-      if @trial_at(guess) is :fits(found) {
+      if (@trial_at(guess) else return false) is :fits(found) {
         too_few = guess
         placement = found
       } else {
@@ -87,15 +89,15 @@ fn Forecast.keeps_winners(self, known: Set<Size>) -> Bool {
   false
 }
 
-// Returns no ranks unless the clash's rules can all hold without those that name these items. Then
-// it returns these, and any others whose slots a lone one could have in their place.
+// Returns no ranks unless it finds that the clash's rules can all hold without those that name
+// these items. Then it returns these, and any others whose slots a lone one could have in their
+// place.
 fn Forecast.essential_through(self, ranks: [Size], clash: [Rule]) -> BitSet {
   proved require name_only_ranks_below(@size, clash)
 
   var essential = BitSet.of(ranks)
   others = clash.filter(rule => not names_any(rule, essential))
-  first = others.first() else return essential
-  :fits(placement) = try_together(first, others[1..], @size) else return BitSet()
+  some(:fits(placement)) = try_briefly(others, @size) else return BitSet()
   by_trades = blame.reach_of(ranks[0], clash, placement) else return essential
   reach = by_trades.span(reach_by_pushing(ranks[0], clash, placement, @size))
   for rank, slot in placement.slots() {

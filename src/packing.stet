@@ -26,14 +26,22 @@ pub type Packed = fits(List<Spot>) | jammed(List<Size>)
 
 // Packs the pieces from slot `from` on. Slots may be left empty.
 pub fn pack(pieces: [Piece], from: Int) -> Packed {
-  claim if result is :jammed(ids) {
+  pack_within(none, pieces, from) else panic("it has no limit")
+}
+
+// The same, but it returns none if the search would have to take more steps back.
+pub fn pack_within(max_steps_back: Int?, pieces: [Piece], from: Int) -> Packed? {
+  claim if result is some(:jammed(ids)) {
     (every id in ids {
       any piece in pieces { piece.id == id }
     }) and if pieces.all_distinct(piece => piece.id) { cannot_fit(ids, pieces, from) } else { true }
   }
 
   var search = Search(pieces), path = List<Choice>()
-  jam = search.run(from, edit path) else return :fits(search.spots_along(path))
+  jam = search.run(from, edit path, max_steps_back) else {
+    return if search.unplaced.is_empty() { :fits(search.spots_along(path)) } else { none }
+  }
+
   ids = jam.list().map(index => search.pieces[index].id)
   proof if pieces.all_distinct(piece => piece.id) {
     jam_cannot_fit(jam, search.pieces, search.unplaced, ids, pieces, from)
@@ -100,14 +108,15 @@ fn Search.new(unsorted: [Piece]) -> Search {
 // The search either goes on to the first free slot, or goes back with a jam.
 type Step = forward(Int) | back(BitSet)
 
-// The path is a list, since it can be deeper than the call stack.
-fn Search.run(edit self, from: Int, edit path: List<Choice>) -> BitSet? {
+// Returns none once every piece is placed, or if it runs out of steps first. The path is a list,
+// since it can be deeper than the call stack.
+fn Search.run(edit self, from: Int, edit path: List<Choice>, max_steps_back: Int?) -> BitSet? {
   proved require path.is_empty()
   proved require @is_up_to_date() and placed_have_arrived(@unplaced, from, @pieces)
   claim @pieces == old @pieces
   claim if result is some(jam) { is_jam(jam, @pieces, @unplaced, from) }
 
-  var step = Step.forward(from)
+  var step = Step.forward(from), steps_back = 0
   spec var reached = from
   while not @unplaced.is_empty() {
     invariant is_path(path, from, reached, @unplaced, @pieces)
@@ -128,6 +137,8 @@ fn Search.run(edit self, from: Int, edit path: List<Choice>) -> BitSet? {
       }
       :back(jam) => {
         var choice = path.pop() else return jam
+        if steps_back == max_steps_back { return none }
+        steps_back += 1
         @take_back(edit choice, jam, proof_only(reached))
         proof same_pieces_same_path(path, from, choice.slot, choice.unplaced, @unplaced, @pieces)
         step = @try_next(edit choice)

@@ -26,6 +26,12 @@ test "pieces that fit are given their spots, from the top down" {
     == :fits([Spot { id: 1, start: 1 }, Spot { id: 0, start: 2 }])
 }
 
+test "a search gives up only if it needs more steps back than it's allowed" {
+  pieces = pieces_of([(3, 0, 9), (1, 1, 2)])
+  expect pack_within(0, pieces, 0) is none
+  expect pack_within(1, pieces, 0) == pack(pieces, 0)
+}
+
 // Tries every start for every piece. A bit of `taken` is a slot that isn't free.
 fn fits_somehow(pieces: [Piece], taken: u64) -> Bool {
   piece = pieces.first() else return true

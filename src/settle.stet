@@ -6,11 +6,12 @@ import ./blame
 import ./block { Clash }
 import ./forecast
 import ./group_blame
+import ./hints { Hints }
 import ./instruction { Count }
 import ./proofs/seating { Seating, is_clash, is_ruled_out, is_shut_out, name_only_ranks_below }
 import ./replay
 import ./rule { Demand, Rule }
-import ./trial { Hints, Placement, try_together }
+import ./trial { Placement, try_together }
 
 // The lists hold a rule's winners: the sources of the rules that keep it from a smaller miss, or
 // outside its leeway, strongest first. There are none if no list at all could do better.
@@ -72,7 +73,7 @@ pub fn grant(wishes: [Rule], binding: [Rule], size: Size) -> List<Rule> {
   for next, wish in wishes {
     invariant every rule in granted { wishes[..next].has(rule) }
 
-    if hints.try_and_update(wish, binding + granted[..], size) is :fits(_) { granted.push(wish) }
+    if hints.try_together(wish, binding + granted[..], size) is :fits(_) { granted.push(wish) }
   }
 
   granted
@@ -92,13 +93,13 @@ fn judge(
     any winner in binding { winner.source == source }
   }
 
-  :clashes(in_full) = hints.try_and_update(rule, binding, size) else return :honored
+  :clashes(in_full) = hints.try_together(rule, binding, size) else return :honored
   if rule.leeway == 0 {
     return :lost(winners_in(in_full, rule, binding, size, hints))
   }
 
   widest = rule.widened(rule.leeway, size)
-  if hints.try_and_update(widest, binding, size) is :clashes(clash) {
+  if hints.try_together(widest, binding, size) is :clashes(clash) {
     return :lost(winners_in(clash, widest, binding, size, hints))
   }
 
@@ -110,7 +111,7 @@ fn judge(
     invariant too_near < miss <= rule.leeway
 
     guess: Count = if too_near < next < miss { Int(next) } else { too_near + (miss - too_near) / 2 }
-    if hints.try_and_update(rule.widened(guess, size), binding, size) is :clashes(found) {
+    if hints.try_together(rule.widened(guess, size), binding, size) is :clashes(found) {
       too_near = guess
       clash = found
       next = guess + stride
@@ -155,8 +156,12 @@ fn suspects_in(clash: Clash, loser: Rule, binding: [Rule], size: Size) -> List<R
   involved
 }
 
-// A shortcut through a run of dropped suspects costs about as much as this many trials.
+// Setting up a replay costs about as much as this many trials, and so it waits until that many
+// suspects have been dropped in a row.
 const long_run = 8
+
+// A forecast can cost about this many trials.
+const forecast_cost = 64
 
 // Drops each suspect that the loser would lose without, weakest first.
 fn winners_over(loser: Rule, take suspects: List<Rule>, size: Size, hints: Hints) -> List<Size> {
@@ -193,14 +198,8 @@ fn winners_over(loser: Rule, take suspects: List<Rule>, size: Size, hints: Hints
 
         dropped_in_a_row += 1
         if dropped_in_a_row == long_run {
-          rules = suspects[..] + winners.reversed()[..]
-          foreseen = if is_first_run {
-            forecast.all_dropped(loser, rules, needed, size)
-          } else {
-            none
-          }
-
-          dropped = foreseen else replay.dropped_next(loser, rules, needed, size)
+          dropped =
+            rest_of_run(loser, suspects[..] + winners.reversed()[..], needed, size, is_first_run)
           suspects = without(Set.of(dropped), suspects, winners, loser, size)
           is_first_run = false
         }
@@ -214,6 +213,26 @@ fn winners_over(loser: Rule, take suspects: List<Rule>, size: Size, hints: Hints
   }
 
   winners.reversed().map(rule => rule.source)
+}
+
+// Returns the sources of suspects that would be dropped next. The rules are the suspects and the
+// winners, strongest first. A forecast that fails is likely to fail again, so it's only tried once.
+fn rest_of_run(
+  loser: Rule,
+  rules: [Rule],
+  needed: Set<Size>,
+  size: Size,
+  is_first_run: Bool,
+) -> List<Size> {
+  proved require name_only_ranks_below(size, rules + [loser])
+
+  if is_first_run
+      and rules.count(rule => not needed.has(rule.source)) > forecast_cost
+      and forecast.all_dropped(loser, rules, needed, size) is some(dropped) {
+    return dropped
+  }
+
+  replay.dropped_next(loser, rules, needed, size)
 }
 
 // Returns the suspects that a shortcut hasn't dropped. It isn't proved, so a search has to bear it
@@ -242,7 +261,7 @@ fn needed_at_first_sight(loser: Rule, suspects: [Rule], size: Size, hints: Hints
 
   var needed = Set<Size>()
   if suspects.any(rule => rule.demand is :after(_))
-      and try_together(suspects[0], suspects[1..], size, hints) is :fits(placement) {
+      and hints.try_briefly(suspects, size) is some(:fits(placement)) {
     add_needed(edit needed, loser, suspects, placement, size)
   }
 

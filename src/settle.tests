@@ -43,9 +43,8 @@ test "a rule yields to every item that shares a full window, but to none of them
 
 // A loser may have several collisions, and callers rely on being told of the same one each time.
 // This is how it's chosen, with a search for every suspect and no shortcuts.
-fn plain_winners(loser: Rule, binding: [Rule], size: Size) -> List<Size> {
-  :clashes(first) = try_together(loser, binding, size) else panic("it lost")
-  var suspects = suspects_in(first, loser, binding, size), winners = List<Rule>()
+fn plain_winners(loser: Rule, take suspects: List<Rule>, size: Size) -> List<Size> {
+  var winners = List<Rule>()
   while suspects.pop() is some(weakest) {
     if try_together(loser, suspects[..] + winners[..], size) is :clashes(clash) {
       suspects.retain(rule => clash.ranks.has(rule.rank))
@@ -111,7 +110,21 @@ test "the shortcuts name the winners that a search for every suspect would" {
       }
 
       stronger = settled.binding.filter(other => other.source < rule.source)
-      expect winners == plain_winners(rule.widened(denied, size), stronger, size)
+      loser = rule.widened(denied, size)
+      :clashes(clash) = try_together(loser, stronger, size) else panic("it lost")
+      suspects = suspects_in(clash, loser, stronger, size)
+      expect winners == plain_winners(loser, suspects, size)
+
+      // Few of these runs are long enough for `settle` to take a shortcut through them.
+      if forecast.all_dropped(loser, suspects, Set(), size) is some(dropped) {
+        expect winners == suspects.map(one => one.source).filter(source => not dropped.has(source))
+      }
+
+      // Given all the winners, a replay goes to the end. It declines a tie that makes no block.
+      replayed = replay.dropped_next(loser, suspects, Set.of(winners), size)
+      if loser.demand is :inside(_) or not replayed.is_empty() {
+        expect winners == suspects.map(one => one.source).filter(source => not replayed.has(source))
+      }
     }
   }
 }

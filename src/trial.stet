@@ -6,24 +6,39 @@ import ./block { Block, Clash, block_is_seated_whole, share_no_item }
 import ./packing { Piece, Spot }
 import ./proofs/fit { Packing, cannot_fit }
 import ./proofs/seating { Seating, is_clash, name_only_ranks_below }
-import ./rule { Rule, Window }
+import ./rule { Rule }
 
 pub type Trial = fits(Placement) | clashes(Clash)
 
-// The hints may change which placement this finds, but never whether it finds one, or the clash.
-pub fn try_together(newcomer: Rule, others: [Rule], size: Size, hints: Hints = Hints {}) -> Trial {
+pub fn try_together(newcomer: Rule, others: [Rule], size: Size) -> Trial {
   proved require name_only_ranks_below(size, others + [newcomer])
   claim if result is :clashes(clash) { is_clash(clash.ranks, others + [newcomer], size) }
 
-  blocks = block.join(others + [newcomer], size) catch clash { return :clashes(clash) }
-  if hints.pack(blocks) is some(spots) { return :fits(Placement { blocks, spots }) }
+  try_within(none, others + [newcomer], size) else panic("it has no limit")
+}
 
+// Even a search that never tries again can take one step back for each block.
+const brief_steps_back_per_block = 4
+
+// Returns none if it would take a long search.
+pub fn try_briefly(rules: [Rule], size: Size) -> Trial? {
+  proved require name_only_ranks_below(size, rules)
+  claim if result is some(:clashes(clash)) { is_clash(clash.ranks, rules, size) }
+
+  try_within(brief_steps_back_per_block, rules, size)
+}
+
+fn try_within(steps_back_per_block: Int?, rules: [Rule], size: Size) -> Trial? {
+  proved require name_only_ranks_below(size, rules)
+  claim if result is some(:clashes(clash)) { is_clash(clash.ranks, rules, size) }
+
+  blocks = block.join(rules, size) catch clash { return :clashes(clash) }
   pieces = block.pieces_of(blocks)
-  match packing.pack(pieces, 0) {
+  match try packing.pack_within(steps_back_per_block.map(each => each * blocks.size), pieces, 0) {
     :fits(spots) => :fits(Placement { blocks, spots })
     :jammed(jam) => {
       ranks = jam.flat_map(id => blocks[id].ranks)
-      proof jam_is_clash(jam, pieces, blocks, ranks, others + [newcomer], size)
+      proof jam_is_clash(jam, pieces, blocks, ranks, rules, size)
       :clashes(Clash { ranks })
     }
   }
@@ -52,41 +67,4 @@ pub fn Placement.slots(self) -> Map<Size, Int> {
   }
 
   slots
-}
-
-// Where each group started in the latest placement, by the rank of its first item. It can take a
-// long search to fit groups between other items, and one more rule seldom has to move them.
-pub data Hints { starts: Map<Size, Int> = Map() }
-
-// Makes a trial with these hints, and replaces them if it finds a placement.
-pub fn Hints.try_and_update(edit self, newcomer: Rule, others: [Rule], size: Size) -> Trial {
-  proved require name_only_ranks_below(size, others + [newcomer])
-  claim if result is :clashes(clash) { is_clash(clash.ranks, others + [newcomer], size) }
-
-  trial = try_together(newcomer, others, size, self)
-  if trial is :fits(placement) {
-    @starts.clear()
-    for spot in placement.spots {
-      one = placement.blocks[spot.id]
-      if one.size() > 1 { @starts[one.head()] = spot.start }
-    }
-  }
-
-  trial
-}
-
-// Packs the blocks with each group where it was. Returns none if that fails or narrows no window.
-fn Hints.pack(self, blocks: [Block]) -> List<Spot>? {
-  if @starts.is_empty() { return none }
-
-  var pieces = block.pieces_of(blocks), is_narrower = false
-  for edit piece in pieces {
-    if piece.size == 1 or piece.starts.is_one_slot() { continue }
-    if @starts.get(blocks[piece.id].head()) is some(start) and piece.starts.has(start) {
-      piece.starts = Window { first: start, last: start }
-      is_narrower = true
-    }
-  }
-
-  if is_narrower and packing.pack(pieces, 0) is :fits(spots) { spots } else { none }
 }

@@ -5,20 +5,27 @@ fn pin(rank: Size, slot: Int) -> Rule {
   Rule { source: 1, rank, demand: :inside(Window { first: slot, last: slot }) }
 }
 
+fn hinting(start: Int) -> Hints { Hints { starts: Map.of_pairs([(Size(0), start)]) } }
+
 fn start_of_pair(trial: Trial) -> Int? {
   if trial is :fits(placement) { placement.slot_for(0) } else { none }
 }
 
 test "a group stays where it was last placed, until a rule needs it to move" {
-  var hints = Hints {}
-  expect start_of_pair(hints.try_and_update(pin(5, 1), [pair], 10)) == 2
-  expect start_of_pair(hints.try_and_update(pin(5, 9), [pair], 10)) == 2
-  expect start_of_pair(hints.try_and_update(pin(5, 3), [pair], 10)) == 0
+  var hints = hinting(2)
+  expect start_of_pair(hints.try_together(pin(5, 9), [pair], 10)) == 2
+  expect start_of_pair(hints.try_together(pin(5, 3), [pair], 10)) == 0
 }
 
 test "hints don't change a clash" {
-  hints = Hints { starts: Map.of_pairs([(Size(0), each(0..9))]) }
+  var hints = hinting(each(0..9))
   rules = [pair, pin(5, 1), Rule { ..pair, rank: 0, demand: :inside(Window { first: 0, last: 2 }) }]
-  :clashes(clash) = try_together(pin(6, 3), rules, 10, hints) else panic("the pair has no room")
+  :clashes(clash) = hints.try_together(pin(6, 3), rules, 10) else panic("the pair has no room")
   expect clash.ranks.sorted() == [0, 1, 5, 6]
+}
+
+test "a short search leaves no hints" {
+  var hints = Hints {}
+  expect start_of_pair(hints.try_together(pin(5, 1), [pair], 10)) == 2
+  expect hints.starts.is_empty()
 }
