@@ -12,7 +12,7 @@ import ./blame
 import ./block { Block }
 import ./proofs/seating { name_only_ranks_below }
 import ./rule { Rule, Window, named_ranks }
-import ./settle { add_needed }
+import ./settle { add_needed, add_needed_from_loser }
 import ./trial { Placement, Trial, try_briefly }
 
 // Each half gives up after this many binary searches, which bounds what a failed forecast costs.
@@ -59,8 +59,8 @@ fn Forecast.find_winners(edit self) -> Bool {
     }
 
     enough = too_few
-    others = @left_at(enough) + [@loser]
-    add_needed(edit @needed, @rules[enough], others, placement, @size)
+    add_needed(edit @needed, @rules[enough], @left_at(enough) + [@loser], placement, @size)
+    add_needed_from_loser(edit @needed, @loser, @left_at(enough), @size)
   }
 
   false

@@ -34,3 +34,11 @@ test "a part that's cut off takes its stronger rules with it" {
   rows: List<(Size, Demand)> = [(4, :after(3)), (1, :after(0)), (2, :after(1)), (3, :after(2))]
   expect dropped_for_last(rows + [(2, inside(0, 1))]) == [0, 3]
 }
+
+test "blocks are in the order that a trial would have them" {
+  rules = List.filled_by(5, at => Rule { source: at, rank: at, demand: inside(0, 3) })
+  lineup = Lineup.new(rules, 10) else panic("they make blocks")
+
+  // Two suspects are left, and then come two winners and the loser.
+  expect [0, 1, 2, 3, 4].sorted_by(at => lineup.first_mention(at, 2) else -1) == [0, 1, 3, 2, 4]
+}

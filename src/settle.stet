@@ -172,8 +172,9 @@ fn winners_over(loser: Rule, take suspects: List<Rule>, size: Size, hints: Hints
     any rule in old suspects { rule.source == source }
   }
 
-  var winners = List<Rule>(), needed = needed_at_first_sight(loser, suspects, size, hints)
+  var winners = List<Rule>(), needed = Set<Size>()
   var dropped_in_a_row = 0, is_first_run = true
+  add_needed_from_loser(edit needed, loser, suspects, size, hints)
   while suspects.pop() is some(weakest) {
     decreases suspects.size
     invariant every rule in suspects { (old suspects).has(rule) }
@@ -201,6 +202,7 @@ fn winners_over(loser: Rule, take suspects: List<Rule>, size: Size, hints: Hints
           dropped =
             rest_of_run(loser, suspects[..] + winners.reversed()[..], needed, size, is_first_run)
           suspects = without(Set.of(dropped), suspects, winners, loser, size)
+          add_needed_from_loser(edit needed, loser, suspects[..] + winners[..], size)
           is_first_run = false
         }
       }
@@ -255,17 +257,21 @@ fn without(
   fewer
 }
 
-// Among groups, the loser is a better start for the shortcuts than the weakest suspect may be.
-fn needed_at_first_sight(loser: Rule, suspects: [Rule], size: Size, hints: Hints) -> Set<Size> {
-  proved require name_only_ranks_below(size, suspects + [loser])
+// Among groups, a placement without the loser often shows more than one without a suspect does. The
+// other rules are enough to shut the loser out.
+pub fn add_needed_from_loser(
+  edit needed: Set<Size>,
+  loser: Rule,
+  others: [Rule],
+  size: Size,
+  hints: Hints = Hints {},
+) {
+  proved require name_only_ranks_below(size, others + [loser])
 
-  var needed = Set<Size>()
-  if suspects.any(rule => rule.demand is :after(_))
-      and hints.try_briefly(suspects, size) is some(:fits(placement)) {
-    add_needed(edit needed, loser, suspects, placement, size)
+  if others.any(rule => rule.demand is :after(_))
+      and hints.try_briefly(others, size) is some(:fits(placement)) {
+    add_needed(edit needed, loser, others, placement, size)
   }
-
-  needed
 }
 
 // The placement meets all of a clash's rules but `broken`, so the clash needs that one. This adds

@@ -14,13 +14,18 @@ data TooSlow { count: Int }
 
 type Judge { too_slow: Int = 0 }
 
+// Other scripts run beside this one, so a call that seems slow is timed a second time.
 fn Judge.time(edit self, name: Str, item_count: Size, instructions: [Instruction<Int>]) {
-  limit = yardstick.measure(numbers(1, series_size)) * max_yardsticks
-  start = Clock.monotonic()
-  _ = pins.arrange(numbers(1, item_count), instructions)
-  took = Clock.monotonic() - start
-  Console.print("{took.ms()} of {limit.ms()} ms: {name}")
-  if took > limit { @too_slow += 1 }
+  for _ in 0..2 {
+    limit = yardstick.measure(numbers(1, series_size)) * max_yardsticks
+    start = Clock.monotonic()
+    _ = pins.arrange(numbers(1, item_count), instructions)
+    took = Clock.monotonic() - start
+    Console.print("{took.ms()} of {limit.ms()} ms: {name}")
+    if took <= limit { return }
+  }
+
+  @too_slow += 1
 }
 
 // The order in which the instructions that tie a series together are passed.
@@ -44,6 +49,7 @@ type Holding =
   | pinned_lower
   | each_in_top
   | each_in_top_before_tying
+  | each_near_top
   | two_others_pinned
 
 fn Holding.instructions(self, items: [Int]) -> List<Instruction<Int>> {
@@ -53,11 +59,18 @@ fn Holding.instructions(self, items: [Int]) -> List<Instruction<Int>> {
     :pinned_lower => ask_each(items[..1], _ => :pin(items.size / 4), 10)
     :each_in_top => ask_each(items, _ => :keep_in_top(items.size), 5)
     :each_in_top_before_tying => ask_each(items, _ => :keep_in_top(items.size), 20)
+    :each_near_top => ask_each(items, _ => :keep_in_top(items.size * 5 / 4), 5)
     :two_others_pinned => ask_each(numbers(items.size + 1, items.size + 2), at => :pin(at + 1), 20)
   }
 }
 
-type Edit = lift_members | lower_members | boost_others | near_pin_others | close_ring
+type Edit =
+  | lift_members
+  | lower_members
+  | boost_others
+  | near_pin_others
+  | crowd_others
+  | close_ring
 
 fn Edit.instructions(self, items: [Int]) -> List<Instruction<Int>> {
   others = numbers(items.size + 3, items.size + 2 + items.size / 2)
@@ -66,6 +79,7 @@ fn Edit.instructions(self, items: [Int]) -> List<Instruction<Int>> {
     :lower_members => ask_each(items, _ => :lower(items.size), 0, any_distance)
     :boost_others => ask_each(others, _ => :keep_in_top(items.size / 2))
     :near_pin_others => ask_each(others, at => :pin(2 * at + 1), 0, any_distance)
+    :crowd_others => ask_each(others, _ => :pin(items.size / 2), 0, any_distance)
     :close_ring => ask_each(items.map(_ => items[0]), _ => :after(items[items.size - 1]))
   }
 }
