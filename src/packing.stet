@@ -26,16 +26,14 @@ pub type Packed = fits(List<Spot>) | jammed(List<Size>)
 
 // Packs the pieces from slot `from` on. Slots may be left empty.
 pub fn pack(pieces: [Piece], from: Int) -> Packed {
+  claim if result is :jammed(ids) { are_jammed(ids, pieces, from) }
+
   pack_within(none, pieces, from) else panic("it has no limit")
 }
 
 // The same, but it returns none if the search would have to take more steps back.
 pub fn pack_within(max_steps_back: Int?, pieces: [Piece], from: Int) -> Packed? {
-  claim if result is some(:jammed(ids)) {
-    (every id in ids {
-      any piece in pieces { piece.id == id }
-    }) and if pieces.all_distinct(piece => piece.id) { cannot_fit(ids, pieces, from) } else { true }
-  }
+  claim if result is some(:jammed(ids)) { are_jammed(ids, pieces, from) }
 
   var search = Search(pieces), path = List<Choice>()
   jam = search.run(from, edit path, max_steps_back) else {
@@ -48,6 +46,12 @@ pub fn pack_within(max_steps_back: Int?, pieces: [Piece], from: Int) -> Packed? 
   }
 
   :jammed(ids)
+}
+
+pub spec fn are_jammed(ids: [Size], pieces: [Piece], from: Int) -> Bool {
+  (every id in ids {
+    any piece in pieces { piece.id == id }
+  }) and if pieces.all_distinct(piece => piece.id) { cannot_fit(ids, pieces, from) } else { true }
 }
 
 pub fn find_jam(pieces: [Piece], from: Int) -> List<Size>? {

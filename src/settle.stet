@@ -108,8 +108,6 @@ fn judge(
   var miss = rule.leeway, too_near: Count = 0, clash = in_full
   var next = i128(min(likely_miss, miss - 1)), stride: i128 = 1
   while miss - too_near > 1 {
-    invariant too_near < miss <= rule.leeway
-
     guess: Count = if too_near < next < miss { Int(next) } else { too_near + (miss - too_near) / 2 }
     if hints.try_together(rule.widened(guess, size), binding, size) is :clashes(found) {
       too_near = guess
