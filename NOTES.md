@@ -1,5 +1,15 @@
 # Notes
 
+## Open questions about the spec
+- May an outcome name a different collision, to make every call with one group quick? The ticket on
+  slow calls asks both that outcomes name the instructions that they did, and that one group takes
+  about the square of the number of instructions (rules 13 and 14). Where a loser could be blamed on
+  many different sets of other items, the set that it names comes from one search for each
+  instruction that's left out, and I found no way to get the same set without them. Rule 13 is kept,
+  so those calls are still cubic or worse. README.md gives examples, under Speed.
+- Is a series "just one group" if its `:after` instructions yield, or come out of order? It's taken
+  to be several, since deciding those instructions means fitting its parts between the pins.
+
 ## Rules that must always hold
 1. I get back exactly the items that I passed in: none lost, none added, none repeated.
 2. Items that no instruction touches stay in the order that they were ranked in. An instruction
@@ -21,6 +31,11 @@
     It can if some list has it there that keeps every honored and near instruction within its miss,
     and keeps below each stronger near pin that landed below.
 12. If none of my pins misses, rule 11 changes no list, outcome or explanation.
+13. Making a call quicker changes no list, outcome or explanation, and that includes which
+    instructions an outcome names.
+14. If I keep just one group together, however long, the time grows with about the square of the
+    number of instructions, except where that clashes with rule 13.
+15. A call never gives up, however long it takes.
 
 ## Other rules
 - An instruction that the ranking already meets is honored, and binds weaker ones like any other.

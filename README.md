@@ -136,9 +136,16 @@ don't always tell whether the item would move without the instruction. NOTES.md 
 | 1,000,000 | 1,000 | 0.3 s, in 85 MB |
 | 100,000 | 10,000 | 36 s |
 
-Unless groups compete for places, the time grows with about the square of the number of
-instructions. Keeping 3,000 items out of the top ten takes a second, and asking for 2,000 in the top
-thousand takes half of one.
+With no kept-together group, the time grows with about the square of the number of instructions.
+Keeping 3,000 items out of the top ten takes a second, and asking for 2,000 in the top thousand
+takes half of one. That goes for one group too, however long, apart from the slow calls below. Among
+10,000 items:
+
+| Instructions | Time |
+|-|-|
+| A group of 1,500, with each of its items lifted | 2 s |
+| The same with a group of 6,000 | 36 s |
+| A group of 1,000 pinned first, and 1,000 others asked for in the top hundred | 1 s |
 
 A near instruction takes a few more searches, and its outcome can name every stronger one. With any
 leeway, among 10,000 items:
@@ -148,24 +155,50 @@ leeway, among 10,000 items:
 | 500 pinned at one place | 0.1 s |
 | 1,000 sent to the bottom | 1 s |
 | 2,000 asked for in the top hundred | 3 s |
-| 300 pinned at one place, each with a follower | 6 s |
+| The same, ten of which have a follower | 6 s |
 | 2,000 pinned at random in the top thousand | 11 s |
-| 2,000 asked for in the top hundred, ten of which have a follower | 40 s |
+| 300 pinned against a pinned group of 1,000 | 0.5 s |
+| 300 pinned among twelve small groups that are kept near the top | 2 s |
+| 300 pinned at one place, each with up to three followers | 1 s |
+| The same with 1,000 | 21 s |
 
-Fitting groups between pins is bin packing, and the package searches for the exact answer, so its
-worst case is exponential. That takes a few dozen kept-together groups competing for the same
-places, and the list needn't be long:
+### Calls that can take minutes
+
+There's no built-in limit. Call `arrange` inside `tasks.isolated` with a CPU limit if strangers
+write the instructions, or if your editors could make one of these three kinds of call. **The fewest
+groups seen to take minutes is one** for the second kind, and thirteen for the first, where twelve
+took nearly a minute.
+
+**Groups that compete for places.** Fitting groups between pins is bin packing, and the package
+searches for the exact answer, so its worst case is exponential. The list needn't be long. Set a
+limit from about eight groups:
 
 | Groups | Usual time | Worst seen |
 |-|-|-|
+| 2 to 8 of up to 60 items, kept in the top few hundred among up to 300 pins with leeway | 50 ms | 9 s |
+| 9 to 12 of those | 1 s | 56 s |
+| 13 to 18 of those | 3 s | stopped after 150 s, with 13 |
 | 24 that fill most of a list of 200, with every twentieth place pinned | 2 ms | 8 s |
 | About 40 that fill a list of 300, pinned in the same way | 50 ms | stopped after a minute |
 | About 70, each with a range within the top hundred, among twenty pins | under 1 s | 10 s |
 | 300 in the top thousand | | stopped after 20 s |
-| 15 to 60 kept in the top few hundred, among 300 pins with leeway | 1 s | stopped after 40 s |
 
-There's no built-in limit, so if editors make that many groups, or strangers write the instructions,
-call `arrange` inside `tasks.isolated` with a CPU limit.
+**One long group whose items each collide with many others.** If hundreds of a group's items have
+instructions that lose, and each could be blamed on many different sets of other items, choosing the
+set can take the cube of the number of instructions, or more. Most such calls are quick, but set a
+limit if a group of several hundred shares its places with hundreds of other instructed items:
+
+| A group of | The other items | Each of the group's items | Time |
+|-|-|-|-|
+| 1,000 | 500 fill the top 500 | is asked for in the top 100 | 3 s |
+| 4,000 | 2,000 fill the top 2,000 | is asked for in the top 400 | 155 s |
+| 800 | 400 are pinned at random in the top 3,200 | is asked for in the top 400, with any leeway | 64 s |
+
+**One series that's really many groups.** A series falls into several groups if some of its `:after`
+instructions yield. It's also several for a while if they aren't taken in the series' own order.
+Those groups can compete like any others: one series that filled a list of 120, tied in random order
+among pins, took most of a minute. So give a series' `:after` instructions in order, at one priority
+that's above the rest.
 
 ## What's proved, and what's tested
 
@@ -217,8 +250,10 @@ promises, and the proofs below about the final list rely on that check.
 - An item's reason is the one that the rules under Explanations give, and a `:carried` one names an
   instruction on its own group. The proofs don't say that the named instruction is what moved it.
 - The order of the items that an outcome or an explanation lists, and all the wording.
-- A call finishes, and doesn't panic. test/growth.stet limits the time of bulk edits, but some calls
-  take minutes. See Speed, and REVIEWS.md.
+- Which collision an outcome names, if it has several. The shortcuts that choose it are compared
+  with a model that makes a search for each instruction.
+- A call finishes, and doesn't panic. The scripts in test/ limit the time of bulk edits, with and
+  without groups, but some calls take minutes. See Speed.
 
 The first three are compared with a model that looks through every order of up to seven items. On up
 to 26, they're tested by arranging again with instructions added or taken away. Reasons are compared
