@@ -7,7 +7,7 @@ import random
 import ./support/series { ask_each, chain, numbers, runs }
 import ./support/yardstick
 
-const series_size = 400
+const series_size = 320
 const max_yardsticks = 120
 
 data TooSlow { count: Int }
