@@ -144,7 +144,7 @@ takes half of one. That goes for one group too, however long, apart from the slo
 | Instructions | Time |
 |-|-|
 | A group of 1,500, with each of its items lifted | 2 s |
-| The same with a group of 6,000 | 36 s |
+| The same with a group of 6,000 | 30 s |
 | A group of 1,000 pinned first, and 1,000 others asked for in the top hundred | 1 s |
 
 A near instruction takes a few more searches, and its outcome can name every stronger one. With any

@@ -89,6 +89,7 @@ fn members_of(rules: [Rule], size: Size) -> Map<Size, Member> fails Clash {
 
   unbound = Member { slots: Window { first: 0, last: size - 1 } }
   var members = Map<Size, Member>()
+  members.reserve(rules.size + 1)
   for rule in rules {
     invariant all_follow_from(rules, members, size)
     invariant every rank: Size { is_linked(rank, members) }

@@ -60,6 +60,9 @@ fn Forecast.find_winners(edit self) -> Bool {
 
     enough = too_few
     add_needed(edit @needed, @rules[enough], @left_at(enough) + [@loser], placement, @size)
+
+    // One round is usually enough, and then there's no need to look from the loser.
+    if @trial_at(0) is some(:clashes(_)) { return true }
     add_needed_from_loser(edit @needed, @loser, @left_at(enough), @size)
   }
 

@@ -156,7 +156,7 @@ fn suspects_in(clash: Clash, loser: Rule, binding: [Rule], size: Size) -> List<R
 
 // Setting up a replay costs about as much as this many trials, and so it waits until that many
 // suspects have been dropped in a row.
-const long_run = 8
+const long_run = 4
 
 // A forecast can cost about this many trials.
 const forecast_cost = 64
@@ -197,9 +197,14 @@ fn winners_over(loser: Rule, take suspects: List<Rule>, size: Size, hints: Hints
 
         dropped_in_a_row += 1
         if dropped_in_a_row == long_run {
-          dropped =
-            rest_of_run(loser, suspects[..] + winners.reversed()[..], needed, size, is_first_run)
-          suspects = without(Set.of(dropped), suspects, winners, loser, size)
+          dropped = rest_of_run(
+            loser,
+            suspects[..] + winners.reversed()[..],
+            edit needed,
+            size,
+            is_first_run,
+          )
+          suspects = without(dropped, suspects, winners, loser, size)
           add_needed_from_loser(edit needed, loser, suspects[..] + winners[..], size)
           is_first_run = false
         }
@@ -217,22 +222,25 @@ fn winners_over(loser: Rule, take suspects: List<Rule>, size: Size, hints: Hints
 
 // Returns the sources of suspects that would be dropped next. The rules are the suspects and the
 // winners, strongest first. A forecast that fails is likely to fail again, so it's only tried once.
+// One that succeeds shows that all the other rules are needed.
 fn rest_of_run(
   loser: Rule,
   rules: [Rule],
-  needed: Set<Size>,
+  edit needed: Set<Size>,
   size: Size,
   is_first_run: Bool,
-) -> List<Size> {
+) -> Set<Size> {
   proved require name_only_ranks_below(size, rules + [loser])
 
   if is_first_run
       and rules.count(rule => not needed.has(rule.source)) > forecast_cost
-      and forecast.all_dropped(loser, rules, needed, size) is some(dropped) {
+      and forecast.all_dropped(loser, rules, needed, size) is some(sources) {
+    dropped = Set.of(sources)
+    needed.extend(rules.map(rule => rule.source).filter(source => not dropped.has(source)))
     return dropped
   }
 
-  replay.dropped_next(loser, rules, needed, size)
+  Set.of(replay.dropped_next(loser, rules, needed, size))
 }
 
 // Returns the suspects that a shortcut hasn't dropped. It isn't proved, so a search has to bear it
@@ -267,6 +275,7 @@ pub fn add_needed_from_loser(
   proved require name_only_ranks_below(size, others + [loser])
 
   if others.any(rule => rule.demand is :after(_))
+      and not others.all(rule => needed.has(rule.source))
       and hints.try_briefly(others, size) is some(:fits(placement)) {
     add_needed(edit needed, loser, others, placement, size)
   }
