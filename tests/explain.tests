@@ -1,6 +1,6 @@
 import pins { Instruction, any_distance }
 
-import ./letters { arranged, ask }
+import ./letters { arranged, ask, spelled }
 
 fn lines(ranked: Str, instructions: [Instruction<Char>]) -> List<Text> {
   result = arranged(ranked, instructions)
@@ -82,6 +82,57 @@ test "the last item rises for its follower, and not for an instruction that any 
 test "a leader that rose for its follower doesn't credit an instruction that it then meets" {
   expect lines("abcd", [ask('a', :after('c')), ask('c', :keep_in_top(2))])[1]
     == "2. c (was 3): moved up past a"
+}
+
+test "a series that pins pull apart is explained as two groups" {
+  instructions = [
+    ask('b', :after('a')),
+    ask('c', :after('b')),
+    ask('d', :after('c')),
+    ask('b', :pin(2), 9),
+    ask('c', :pin(6), 9),
+  ]
+
+  result = arranged("abcdefgh", instructions)
+  expect spelled(result) == "abefgcdh"
+  expect result.outcomes == [:honored, :yielded([3, 4]), :honored, :honored, :honored]
+
+  told = lines("abcdefgh", instructions)
+  expect told[0] == "1. a: kept together with b, which is pinned at 2"
+  expect told[6] == "7. d (was 4): placed directly after c"
+}
+
+test "where three items hold each other in place, one may not be told of its instruction" {
+  instructions = [ask('a', :keep_out_of_top(1)), ask('b', :keep_out_of_top(1)), ask('c', :lift(1))]
+  expect arranged("abc", instructions).outcomes.all(outcome => outcome is :honored)
+  expect lines("abc", instructions) == [
+    "1. c (was 3): moved up past a, b",
+    "2. a (was 1): kept out of the top 1",
+    "3. b (was 2): passed by c",
+  ]
+}
+
+test "an item may be told of an instruction that it would stay put without" {
+  instructions = [ask('a', :keep_out_of_top(1)), ask('d', :pin(3)), ask('c', :after('b'))]
+  result = arranged("abcd", instructions)
+  expect spelled(result) == "bcda"
+  expect result.outcomes.all(outcome => outcome is :honored)
+
+  told = lines("abcd", instructions)
+  expect told[0] == "1. b (was 2): moved up past a"
+  expect told[3] == "4. a (was 1): kept out of the top 1"
+}
+
+test "the only item is both first and last, and is told of the earliest instruction" {
+  instructions = [
+    ask('a', :lift(3)),
+    ask('a', :lower(3)),
+    ask('a', :pin(2), leeway: 1),
+    ask('a', :after('a'), leeway: any_distance),
+  ]
+
+  expect arranged("a", instructions).outcomes == [:honored, :honored, :near(1, []), :impossible]
+  expect lines("a", instructions) == ["1. a: lifted by 3 or more, or to the top"]
 }
 
 test "each kind of instruction has its own words" {
