@@ -1,17 +1,13 @@
-// Decides how near each rule gets, and which stronger rules keep it from getting nearer.
+// Decides how near each rule gets. Which stronger rules are named for keeping it from getting
+// nearer is up to winners/winners.stet.
 
 part proofs/settle
 
-import ./blame
-import ./block { Clash }
-import ./forecast
-import ./group_blame
 import ./hints { Hints }
 import ./instruction { Count }
-import ./proofs/seating { Seating, is_clash, is_ruled_out, is_shut_out, name_only_ranks_below }
-import ./replay
+import ./proofs/seating { is_ruled_out, is_shut_out, name_only_ranks_below }
 import ./rule { Demand, Rule }
-import ./trial { Placement, try_together }
+import ./winners/winners { winners_in }
 
 // The lists hold a rule's winners: the sources of the rules that keep it from a smaller miss, or
 // outside its leeway, strongest first. There are none if no list at all could do better.
@@ -122,182 +118,6 @@ fn judge(
   }
 
   :near(miss, winners_in(clash, rule.widened(too_near, size), binding, size, hints))
-}
-
-fn winners_in(clash: Clash, loser: Rule, binding: [Rule], size: Size, hints: Hints) -> List<Size> {
-  proved require name_only_ranks_below(size, binding + [loser])
-  proved require is_clash(clash.ranks, binding + [loser], size)
-  claim is_shut_out(loser, result, binding, size)
-  claim every source in result {
-    any rule in binding { rule.source == source }
-  }
-
-  winners_over(loser, suspects_in(clash, loser, binding, size), size, hints)
-}
-
-// Returns some binding rules that are enough to shut the loser out.
-fn suspects_in(clash: Clash, loser: Rule, binding: [Rule], size: Size) -> List<Rule> {
-  proved require name_only_ranks_below(size, binding + [loser])
-  proved require is_clash(clash.ranks, binding + [loser], size)
-  claim every rule in result { binding.has(rule) }
-  claim cannot_all_hold(result + [loser], size)
-
-  involved = involved_in(clash, binding)
-
-  // The shortcut isn't proved, so a search has to bear it out.
-  fewer = blame.without_idle(loser, involved, size)
-  if fewer.size < involved.size and try_together(loser, fewer, size) is :clashes(same) {
-    proof involved_rules_cannot_hold(same.ranks, fewer + [loser], fewer + [loser], size)
-    return fewer
-  }
-
-  involved
-}
-
-// Setting up a replay costs about as much as this many trials, and so it waits until that many
-// suspects have been dropped in a row.
-const long_run = 4
-
-// A forecast can cost about this many trials.
-const forecast_cost = 64
-
-// Drops each suspect that the loser would lose without, weakest first.
-fn winners_over(loser: Rule, take suspects: List<Rule>, size: Size, hints: Hints) -> List<Size> {
-  proved require name_only_ranks_below(size, suspects + [loser])
-  proved require cannot_all_hold(suspects + [loser], size)
-  claim is_shut_out(loser, result, old suspects, size)
-  claim every source in result {
-    any rule in old suspects { rule.source == source }
-  }
-
-  var winners = List<Rule>(), needed = Set<Size>()
-  var dropped_in_a_row = 0, is_first_run = true
-  add_needed_from_loser(edit needed, loser, suspects, size, hints)
-  while suspects.pop() is some(weakest) {
-    decreases suspects.size
-    invariant every rule in suspects { (old suspects).has(rule) }
-    invariant every rule in winners { (old suspects).has(rule) }
-    invariant cannot_all_hold(suspects + winners + [loser], size)
-
-    if needed.has(weakest.source) {
-      winners.push(weakest)
-      continue
-    }
-
-    others = suspects[..] + winners[..]
-    match try_together(loser, others, size) {
-      :clashes(clash) => {
-        suspects = involved_in(clash, suspects)
-        proof involved_rules_cannot_hold(
-          clash.ranks,
-          others + [loser],
-          suspects + winners + [loser],
-          size,
-        )
-
-        dropped_in_a_row += 1
-        if dropped_in_a_row == long_run {
-          dropped = rest_of_run(
-            loser,
-            suspects[..] + winners.reversed()[..],
-            edit needed,
-            size,
-            is_first_run,
-          )
-          suspects = without(dropped, suspects, winners, loser, size)
-          add_needed_from_loser(edit needed, loser, suspects[..] + winners[..], size)
-          is_first_run = false
-        }
-      }
-      :fits(placement) => {
-        dropped_in_a_row = 0
-        winners.push(weakest)
-        add_needed(edit needed, weakest, others + [loser], placement, size)
-      }
-    }
-  }
-
-  winners.reversed().map(rule => rule.source)
-}
-
-// Returns the sources of suspects that would be dropped next. The rules are the suspects and the
-// winners, strongest first. A forecast that fails is likely to fail again, so it's only tried once.
-// One that succeeds shows that all the other rules are needed.
-fn rest_of_run(
-  loser: Rule,
-  rules: [Rule],
-  edit needed: Set<Size>,
-  size: Size,
-  is_first_run: Bool,
-) -> Set<Size> {
-  proved require name_only_ranks_below(size, rules + [loser])
-
-  if is_first_run
-      and rules.count(rule => not needed.has(rule.source)) > forecast_cost
-      and forecast.all_dropped(loser, rules, needed, size) is some(sources) {
-    dropped = Set.of(sources)
-    needed.extend(rules.map(rule => rule.source).filter(source => not dropped.has(source)))
-    return dropped
-  }
-
-  Set.of(replay.dropped_next(loser, rules, needed, size))
-}
-
-// Returns the suspects that a shortcut hasn't dropped. It isn't proved, so a search has to bear it
-// out.
-fn without(
-  dropped: Set<Size>,
-  suspects: [Rule],
-  winners: [Rule],
-  loser: Rule,
-  size: Size,
-) -> List<Rule> {
-  proved require name_only_ranks_below(size, suspects + winners + [loser])
-  claim every rule in result { suspects.has(rule) }
-  claim cannot_all_hold(result + winners + [loser], size)
-
-  fewer = suspects.filter(rule => not dropped.has(rule.source))
-  others = fewer[..] + winners
-  :clashes(clash) = try_together(loser, others, size) else panic("the loser still loses")
-  proof involved_rules_cannot_hold(clash.ranks, others + [loser], fewer + winners + [loser], size)
-  fewer
-}
-
-// Among groups, a placement without the loser often shows more than one without a suspect does. The
-// other rules are enough to shut the loser out.
-pub fn add_needed_from_loser(
-  edit needed: Set<Size>,
-  loser: Rule,
-  others: [Rule],
-  size: Size,
-  hints: Hints = Hints {},
-) {
-  proved require name_only_ranks_below(size, others + [loser])
-
-  if others.any(rule => rule.demand is :after(_))
-      and not others.all(rule => needed.has(rule.source))
-      and hints.try_briefly(others, size) is some(:fits(placement)) {
-    add_needed(edit needed, loser, others, placement, size)
-  }
-}
-
-// The placement meets all of a clash's rules but `broken`, so the clash needs that one. This adds
-// its source, and those of any others that the placement shows to be needed.
-pub fn add_needed(
-  edit needed: Set<Size>,
-  broken: Rule,
-  others: [Rule],
-  placement: Placement,
-  size: Size,
-) {
-  needed.add(broken.source)
-  needed.extend(blame.also_needed(broken, others, placement))
-  needed.extend(group_blame.also_needed(broken, others, placement, needed, size))
-}
-
-fn involved_in(clash: Clash, rules: [Rule]) -> List<Rule> {
-  ranks = Set.of(clash.ranks)
-  rules.filter(rule => ranks.has(rule.rank))
 }
 
 pub spec fn Verdict.winners(self) -> [Size] {

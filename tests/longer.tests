@@ -40,7 +40,7 @@ fn terms_of(
 }
 
 test "an instruction could do better without any one of its winners" {
-  // Without groups, most winners are found by the shortcuts in blame.stet.
+  // Without groups, most winners are found by the shortcuts in src/winners/blame.stet.
   has_groups = each(true, false)
   has_leeway = each(false, true)
   for seed in 0..1000 {

@@ -40,6 +40,24 @@ pub spec fn is_clash(ranks: [Size], rules: [Rule], size: Int) -> Bool {
   }
 }
 
+pub spec fn cannot_all_hold(rules: [Rule], size: Int) -> Bool {
+  opaque
+  every seating: Seating {
+    if seating.is_list_of(size) {
+      any rule in rules { not seating.meets(rule) }
+    }
+  }
+}
+
+pub proof fn involved_rules_cannot_hold(ranks: [Size], rules: [Rule], kept: [Rule], size: Int) {
+  require is_clash(ranks, rules, size),
+    every rule in rules {
+      if ranks.has(rule.rank) { kept.has(rule) }
+    }
+
+  claim cannot_all_hold(kept, size)
+}
+
 // Whether no list of `size` items meets the loser along with those of the rules whose sources are
 // among the winners.
 pub spec fn is_shut_out(loser: Rule, winners: [Size], rules: [Rule], size: Int) -> Bool {

@@ -1,24 +1,6 @@
-// Why the rules that are left as suspects still shut a loser out.
+// Why a verdict stays justified as weaker rules are settled.
 
 part of settle
-
-spec fn cannot_all_hold(rules: [Rule], size: Int) -> Bool {
-  opaque
-  every seating: Seating {
-    if seating.is_list_of(size) {
-      any rule in rules { not seating.meets(rule) }
-    }
-  }
-}
-
-proof fn involved_rules_cannot_hold(ranks: [Size], rules: [Rule], kept: [Rule], size: Int) {
-  require is_clash(ranks, rules, size),
-    every rule in rules {
-      if ranks.has(rule.rank) { kept.has(rule) }
-    }
-
-  claim cannot_all_hold(kept, size)
-}
 
 // More binding rules only shut a rule out further.
 proof fn still_justified(

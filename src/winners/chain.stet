@@ -1,6 +1,6 @@
 // Works out what would be left of a block without each of its rules, all in one pass.
 
-import ./rule { Rule, Window }
+import ../rule { Rule, Window }
 import ./train { Train }
 
 // Unlike a Block, it may have nowhere to start, as when its ties make a ring.

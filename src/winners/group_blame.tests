@@ -1,7 +1,7 @@
-// No outcome shows this shortcut, only the time that blaming a group takes. settle.tests checks
+// No outcome shows this shortcut, only the time that blaming a group takes. winners.tests checks
 // that it never calls a rule needed by mistake.
 
-import ./rule { Demand }
+import ../rule { Demand }
 
 fn inside(first: Int, last: Int) -> Demand { :inside(Window { first, last }) }
 

@@ -1,6 +1,6 @@
-// No outcome shows this shortcut. settle.tests checks that it drops just what the searches would.
+// No outcome shows this shortcut. winners.tests checks that it drops just what the searches would.
 
-import ./rule { Demand }
+import ../rule { Demand }
 
 fn inside(first: Int, last: Int) -> Demand { :inside(Window { first, last }) }
 

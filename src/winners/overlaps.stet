@@ -1,6 +1,6 @@
 // A list of windows that can give the intersection of any run of them in logarithmic time.
 
-import ./rule { Window }
+import ../rule { Window }
 
 // A segment tree. The second half of the nodes is the windows themselves, and each other node is
 // the intersection of the two at twice its index.

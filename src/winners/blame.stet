@@ -1,10 +1,10 @@
 // Shortcuts for finding which rules a clash needs. Without them, each suspect of each loser costs a
 // search. These cover lone items, which no rule ties to another, and group_blame covers the rest.
 
-import ./block { Block }
-import ./proofs/seating { name_only_ranks_below }
-import ./rule { Rule, Window, named_ranks }
-import ./trial { Placement }
+import ../block { Block }
+import ../proofs/seating { name_only_ranks_below }
+import ../rule { Rule, Window, named_ranks }
+import ../trial { Placement }
 
 // If the clash has more items than the stretch of slots that they're kept in, it only needs the
 // rules that keep them there. This drops the other suspects, weakest first.

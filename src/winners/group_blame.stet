@@ -3,13 +3,13 @@
 // A clash needs a rule if all its other rules can hold. So this starts from a placement that breaks
 // one rule, and looks for simple ways to mend that by breaking one rule of some block instead.
 
+import ../block { Block }
+import ../packing { Spot }
+import ../rule { Rule, Window }
+import ../trial { Placement }
 import ./blame
-import ./block { Block }
 import ./chain { Chain }
-import ./packing { Spot }
-import ./rule { Rule, Window }
 import ./train { Row, Train }
-import ./trial { Placement }
 
 // Returns the sources of more rules that a clash needs, given a placement that meets all of its
 // rules but `broken`. It spends no time on a block whose rules are all `known` to be needed.

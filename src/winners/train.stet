@@ -1,7 +1,7 @@
 // Blocks in a fixed order, each of which may slide within its window. Unlike a search, this can
 // only show that blocks fit, but the time that it takes doesn't depend on how many there are.
 
-import ./rule { Window }
+import ../rule { Window }
 
 // `size` counts the items, and not the gaps between them. The default has no blocks.
 pub data Train { size: Int = 0, earliest_end: Int = 0, latest_start: Int = Int.max_value() }

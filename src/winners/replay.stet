@@ -1,16 +1,16 @@
 // A shortcut through a long run of suspects that a loser would lose without.
 //
-// It makes the very searches that `settle.winners_over` would, on the same pieces in the same
+// It makes the very searches that `winners.winners_over` would, on the same pieces in the same
 // order, so it ends up with the same suspects. But it keeps the blocks from one search to the next.
 // Joining them anew takes a step for each rule, and a long group has many rules for just one piece.
 
 import bitset { BitSet }
 
-import ./block
+import ../block
+import ../packing { Piece }
+import ../proofs/seating { name_only_ranks_below }
+import ../rule { Rule, Window }
 import ./overlaps { Overlaps }
-import ./packing { Piece }
-import ./proofs/seating { name_only_ranks_below }
-import ./rule { Rule, Window }
 
 // Returns the sources of the suspects that are dropped before one is found to be needed. The rules
 // are strongest first, and include the winners so far, which are `known` to be needed.

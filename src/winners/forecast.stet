@@ -1,6 +1,6 @@
 // A shortcut to a loser's winners, for when a long run of its suspects is being dropped.
 //
-// `settle.winners_over` drops each suspect that the loser would lose without, weakest first. If
+// `winners.winners_over` drops each suspect that the loser would lose without, weakest first. If
 // that were all, a binary search would find where each run ends. But it also drops the blocks that
 // each new clash leaves out, and which those are can be up to the search. That makes no difference
 // so long as no clash *could* leave out a winner's block. So this finds the winners by binary
@@ -8,12 +8,12 @@
 
 import bitset { BitSet }
 
+import ../block { Block }
+import ../proofs/seating { name_only_ranks_below }
+import ../rule { Rule, Window, named_ranks }
+import ../trial { Placement, Trial, try_briefly }
 import ./blame
-import ./block { Block }
-import ./proofs/seating { name_only_ranks_below }
-import ./rule { Rule, Window, named_ranks }
-import ./settle { add_needed, add_needed_from_loser }
-import ./trial { Placement, Trial, try_briefly }
+import ./needed { add_needed, add_needed_from_loser }
 
 // Each half gives up after this many binary searches, which bounds what a failed forecast costs.
 const max_rounds = 6

@@ -1,8 +1,8 @@
 // No outcome shows these shortcuts, only the time that blaming many items takes.
 
-import ./rule { Demand }
-import ./trial
-import ./packing
+import ../packing
+import ../rule { Demand }
+import ../trial
 
 fn inside(first: Int, last: Int) -> Demand { :inside(Window { first, last }) }
 
