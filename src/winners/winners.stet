@@ -1,4 +1,23 @@
-// Chooses which stronger rules to name as a loser's winners.
+// Chooses which stronger rules to name as a loser's winners. The rest of this folder serves only
+// that choice, and other code needs only `winners_in`.
+//
+// A loser may have several collisions, and callers rely on being told of the same one each time. It
+// comes from two steps. `suspects_in` takes the rules on the items of the loser's clash, less those
+// that `blame.without_idle` drops. `winners_over` then tries the loser without each suspect in
+// turn.
+//
+// That takes a trial for each suspect of each loser, which is too slow for a bulk edit. So the
+// second step has shortcuts, which never change its answer. winners.tests checks that against a
+// model that has none.
+//
+// shortcuts.stet decides when to use each of these:
+// - needed.stet finds several winners from one placement. It's used at the start, whenever a trial
+//   fits, and after a replay. It asks blame.stet about lone items, and group_blame.stet about
+//   groups. The second cuts a block up with chain.stet, and fits the parts in with train.stet.
+// - forecast.stet finds all the winners by binary search, though it can't always tell. It's tried
+//   once, at the first long run of drops, if many suspects are left.
+// - replay.stet makes the trials of a long run of drops more cheaply, with the help of
+//   overlaps.stet. It's used for each long run that no forecast has settled.
 
 import ../block { Clash }
 import ../hints { Hints }
@@ -9,9 +28,7 @@ import ../proofs/seating {
 import ../rule { Rule }
 import ../trial { try_together }
 import ./blame
-import ./forecast
-import ./needed { add_needed, add_needed_from_loser }
-import ./replay
+import ./shortcuts { Shortcuts }
 
 // Returns the sources of the loser's winners, strongest first.
 pub fn winners_in(
@@ -40,7 +57,7 @@ fn suspects_in(clash: Clash, loser: Rule, binding: [Rule], size: Size) -> List<R
 
   involved = involved_in(clash, binding)
 
-  // The shortcut isn't proved, so a search has to bear it out.
+  // `without_idle` isn't proved, so a trial has to bear it out.
   fewer = blame.without_idle(loser, involved, size)
   if fewer.size < involved.size and try_together(loser, fewer, size) is :clashes(same) {
     proof involved_rules_cannot_hold(same.ranks, fewer + [loser], fewer + [loser], size)
@@ -50,14 +67,8 @@ fn suspects_in(clash: Clash, loser: Rule, binding: [Rule], size: Size) -> List<R
   involved
 }
 
-// Setting up a replay costs about as much as this many trials, and so it waits until that many
-// suspects have been dropped in a row.
-const long_run = 4
-
-// A forecast can cost about this many trials.
-const forecast_cost = 64
-
-// Drops each suspect that the loser would lose without, weakest first.
+// Drops each suspect that the loser would lose without, weakest first, along with any on items that
+// the new clash leaves out. The others are the winners.
 fn winners_over(loser: Rule, take suspects: List<Rule>, size: Size, hints: Hints) -> List<Size> {
   proved require name_only_ranks_below(size, suspects + [loser])
   proved require cannot_all_hold(suspects + [loser], size)
@@ -66,16 +77,14 @@ fn winners_over(loser: Rule, take suspects: List<Rule>, size: Size, hints: Hints
     any rule in old suspects { rule.source == source }
   }
 
-  var winners = List<Rule>(), needed = Set<Size>()
-  var dropped_in_a_row = 0, is_first_run = true
-  add_needed_from_loser(edit needed, loser, suspects, size, hints)
+  var winners = List<Rule>(), shortcuts = Shortcuts(loser, suspects, size, hints)
   while suspects.pop() is some(weakest) {
     decreases suspects.size
     invariant every rule in suspects { (old suspects).has(rule) }
     invariant every rule in winners { (old suspects).has(rule) }
     invariant cannot_all_hold(suspects + winners + [loser], size)
 
-    if needed.has(weakest.source) {
+    if shortcuts.is_known_winner(weakest) {
       winners.push(weakest)
       continue
     }
@@ -91,72 +100,16 @@ fn winners_over(loser: Rule, take suspects: List<Rule>, size: Size, hints: Hints
           size,
         )
 
-        dropped_in_a_row += 1
-        if dropped_in_a_row == long_run {
-          dropped = rest_of_run(
-            loser,
-            suspects[..] + winners.reversed()[..],
-            edit needed,
-            size,
-            is_first_run,
-          )
-          suspects = without(dropped, suspects, winners, loser, size)
-          add_needed_from_loser(edit needed, loser, suspects[..] + winners[..], size)
-          is_first_run = false
-        }
+        suspects = shortcuts.after_drop(suspects, winners, loser, size)
       }
       :fits(placement) => {
-        dropped_in_a_row = 0
         winners.push(weakest)
-        add_needed(edit needed, weakest, others + [loser], placement, size)
+        shortcuts.after_win(weakest, others + [loser], placement, size)
       }
     }
   }
 
   winners.reversed().map(rule => rule.source)
-}
-
-// Returns the sources of suspects that would be dropped next. The rules are the suspects and the
-// winners, strongest first. A forecast that fails is likely to fail again, so it's only tried once.
-// One that succeeds shows that all the other rules are needed.
-fn rest_of_run(
-  loser: Rule,
-  rules: [Rule],
-  edit needed: Set<Size>,
-  size: Size,
-  is_first_run: Bool,
-) -> Set<Size> {
-  proved require name_only_ranks_below(size, rules + [loser])
-
-  if is_first_run
-      and rules.count(rule => not needed.has(rule.source)) > forecast_cost
-      and forecast.all_dropped(loser, rules, needed, size) is some(sources) {
-    dropped = Set.of(sources)
-    needed.extend(rules.map(rule => rule.source).filter(source => not dropped.has(source)))
-    return dropped
-  }
-
-  Set.of(replay.dropped_next(loser, rules, needed, size))
-}
-
-// Returns the suspects that a shortcut hasn't dropped. It isn't proved, so a search has to bear it
-// out.
-fn without(
-  dropped: Set<Size>,
-  suspects: [Rule],
-  winners: [Rule],
-  loser: Rule,
-  size: Size,
-) -> List<Rule> {
-  proved require name_only_ranks_below(size, suspects + winners + [loser])
-  claim every rule in result { suspects.has(rule) }
-  claim cannot_all_hold(result + winners + [loser], size)
-
-  fewer = suspects.filter(rule => not dropped.has(rule.source))
-  others = fewer[..] + winners
-  :clashes(clash) = try_together(loser, others, size) else panic("the loser still loses")
-  proof involved_rules_cannot_hold(clash.ranks, others + [loser], fewer + winners + [loser], size)
-  fewer
 }
 
 fn involved_in(clash: Clash, rules: [Rule]) -> List<Rule> {

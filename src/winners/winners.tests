@@ -3,6 +3,8 @@ import random { Rng }
 import ../instruction { Count }
 import ../rule { Demand, Window }
 import ../settle { settle }
+import ./forecast
+import ./replay
 
 fn inside(first: Int, last: Int) -> Demand { :inside(Window { first, last }) }
 
