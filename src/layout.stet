@@ -71,7 +71,7 @@ fn Waiting.remove_first_to_start(edit self, slot: Int, is_wanted: fn(Size) -> Bo
     if end > @last_chance {
       if jams.any(jam => jam.from <= end and not jam.ids.has(piece.id)) { continue }
       others = @ready[..at] + @ready[at + 1..] + @upcoming[..]
-      if packing.find_jam(others, end) is some(ids) {
+      if packing.pack(others, end) is :jammed(ids) {
         jams.push(Jam { from: end, ids: BitSet.of(ids) })
         continue
       }
@@ -94,7 +94,7 @@ fn Waiting.postpone_last_chance(edit self) {
   var limit = last_chance_by_counting(pieces, @list_size)
   var guess = limit
   while @last_chance < limit {
-    if packing.find_jam(pieces, guess) is none { @last_chance = guess } else { limit = guess - 1 }
+    if packing.pack(pieces, guess) is :fits(_) { @last_chance = guess } else { limit = guess - 1 }
     guess = limit - (limit - @last_chance) / 2
   }
 }

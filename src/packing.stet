@@ -21,41 +21,38 @@ pub data Piece { id: Size, size: Size, starts: Window } where size >= 1
 // Where the piece with this id starts.
 pub data Spot { id: Size, start: Int }
 
-// A spot for every piece, from the top down, or else the ids of some pieces that can't all fit.
-pub type Packed = fits(List<Spot>) | jammed(List<Size>)
+pub type Packed =
+  // A spot for every piece, from the top down.
+  | fits(List<Spot>)
+  // The ids of some pieces that can't all fit.
+  | jammed(List<Size>)
+  // The search would have had to take more steps back than it was allowed.
+  | gave_up
 
 // Packs the pieces from slot `from` on. Slots may be left empty.
-pub fn pack(pieces: [Piece], from: Int) -> Packed {
+pub fn pack(pieces: [Piece], from: Int, max_steps_back: Int? = none) -> Packed {
   claim if result is :jammed(ids) { are_jammed(ids, pieces, from) }
-
-  pack_within(none, pieces, from) else panic("it has no limit")
-}
-
-// The same, but it returns none if the search would have to take more steps back.
-pub fn pack_within(max_steps_back: Int?, pieces: [Piece], from: Int) -> Packed? {
-  claim if result is some(:jammed(ids)) { are_jammed(ids, pieces, from) }
+  claim if result is :gave_up { max_steps_back is not none }
 
   var search = Search(pieces), path = List<Choice>()
-  jam = search.run(from, edit path, max_steps_back) else {
-    return if search.unplaced.is_empty() { :fits(search.spots_along(path)) } else { none }
-  }
+  match search.run(from, edit path, max_steps_back) {
+    :placed_all => :fits(search.spots_along(path))
+    :out_of_steps => :gave_up
+    :stuck(jam) => {
+      ids = jam.list().map(index => search.pieces[index].id)
+      proof if pieces.all_distinct(piece => piece.id) {
+        jam_cannot_fit(jam, search.pieces, search.unplaced, ids, pieces, from)
+      }
 
-  ids = jam.list().map(index => search.pieces[index].id)
-  proof if pieces.all_distinct(piece => piece.id) {
-    jam_cannot_fit(jam, search.pieces, search.unplaced, ids, pieces, from)
+      :jammed(ids)
+    }
   }
-
-  :jammed(ids)
 }
 
 pub spec fn are_jammed(ids: [Size], pieces: [Piece], from: Int) -> Bool {
   (every id in ids {
     any piece in pieces { piece.id == id }
   }) and if pieces.all_distinct(piece => piece.id) { cannot_fit(ids, pieces, from) } else { true }
-}
-
-pub fn find_jam(pieces: [Piece], from: Int) -> List<Size>? {
-  if pack(pieces, from) is :jammed(ids) { ids } else { none }
 }
 
 // Here a piece is known by its index in `pieces`. It has arrived once the search has reached its
@@ -112,13 +109,15 @@ fn Search.new(unsorted: [Piece]) -> Search {
 // The search either goes on to the first free slot, or goes back with a jam.
 type Step = forward(Int) | back(BitSet)
 
-// Returns none once every piece is placed, or if it runs out of steps first. The path is a list,
-// since it can be deeper than the call stack.
-fn Search.run(edit self, from: Int, edit path: List<Choice>, max_steps_back: Int?) -> BitSet? {
+type Ending = placed_all | stuck(BitSet) | out_of_steps
+
+// The path is a list, since it can be deeper than the call stack.
+fn Search.run(edit self, from: Int, edit path: List<Choice>, max_steps_back: Int?) -> Ending {
   proved require path.is_empty()
   proved require @is_up_to_date() and placed_have_arrived(@unplaced, from, @pieces)
   claim @pieces == old @pieces
-  claim if result is some(jam) { is_jam(jam, @pieces, @unplaced, from) }
+  claim if result is :stuck(jam) { is_jam(jam, @pieces, @unplaced, from) }
+  claim if result is :out_of_steps { max_steps_back is not none }
 
   var step = Step.forward(from), steps_back = 0
   spec var reached = from
@@ -140,8 +139,8 @@ fn Search.run(edit self, from: Int, edit path: List<Choice>, max_steps_back: Int
         if step is :forward(_) { path.push(choice) }
       }
       :back(jam) => {
-        var choice = path.pop() else return jam
-        if steps_back == max_steps_back { return none }
+        var choice = path.pop() else return :stuck(jam)
+        if steps_back == max_steps_back { return :out_of_steps }
         steps_back += 1
         @take_back(edit choice, jam, proof_only(reached))
         proof same_pieces_same_path(path, from, choice.slot, choice.unplaced, @unplaced, @pieces)
@@ -156,7 +155,7 @@ fn Search.run(edit self, from: Int, edit path: List<Choice>, max_steps_back: Int
     }
   }
 
-  none
+  :placed_all
 }
 
 fn Search.spots_along(self, path: [Choice]) -> List<Spot> {

@@ -8,6 +8,15 @@ fn pieces_of(rows: [(Size, Int, Int)]) -> List<Piece> {
   })
 }
 
+// Returns none if they fit.
+fn find_jam(pieces: [Piece], from: Int) -> List<Size>? {
+  match pack(pieces, from) {
+    :fits(_) => none
+    :jammed(ids) => ids
+    :gave_up => panic("it has no limit")
+  }
+}
+
 test "a slot is left empty when a long piece would crowd out one that arrives later" {
   expect find_jam(pieces_of([(3, 0, 9), (1, 1, 2)]), 0) is none
 }
@@ -28,8 +37,8 @@ test "pieces that fit are given their spots, from the top down" {
 
 test "a search gives up only if it needs more steps back than it's allowed" {
   pieces = pieces_of([(3, 0, 9), (1, 1, 2)])
-  expect pack_within(0, pieces, 0) is none
-  expect pack_within(1, pieces, 0) == pack(pieces, 0)
+  expect pack(pieces, 0, max_steps_back: 0) is :gave_up
+  expect pack(pieces, 0, max_steps_back: 1) == pack(pieces, 0)
 }
 
 // Tries every start for every piece. A bit of `taken` is a slot that isn't free.

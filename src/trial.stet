@@ -34,7 +34,8 @@ fn try_within(steps_back_per_block: Int?, rules: [Rule], size: Size) -> Trial? {
 
   blocks = block.join(rules, size) catch clash { return :clashes(clash) }
   pieces = block.pieces_of(blocks)
-  match try packing.pack_within(steps_back_per_block.map(each => each * blocks.size), pieces, 0) {
+  match packing.pack(pieces, 0, steps_back_per_block.map(each => each * blocks.size)) {
+    :gave_up => none
     :fits(spots) => :fits(Placement { blocks, spots })
     :jammed(jam) => {
       ranks = jam.flat_map(id => blocks[id].ranks)

@@ -143,7 +143,7 @@ fn Lineup.jam_among(self, spans: [Span]) -> BitSet? {
   })
 
   if pieces.find_where(piece => piece.starts.is_empty()) is some(id) { return BitSet.of([id]) }
-  BitSet.of(try packing.find_jam(pieces, 0))
+  if packing.pack(pieces, 0) is :jammed(ids) { BitSet.of(ids) } else { none }
 }
 
 fn Lineup.drop_rules_on(edit self, span: Span) {
