@@ -13,19 +13,20 @@ fn start_of_pair(trial: Trial) -> Int? {
 
 test "a group stays where it was last placed, until a rule needs it to move" {
   var hints = hinting(2)
-  expect start_of_pair(hints.try_together(pin(5, 9), [pair], 10)) == 2
-  expect start_of_pair(hints.try_together(pin(5, 3), [pair], 10)) == 0
+  expect start_of_pair(hints.try_and_remember([pair, pin(5, 9)], 10)) == 2
+  expect start_of_pair(hints.try_and_remember([pair, pin(5, 3)], 10)) == 0
 }
 
 test "hints don't change a clash" {
   var hints = hinting(each(0..9))
   rules = [pair, pin(5, 1), Rule { ..pair, rank: 0, demand: :inside(Window { first: 0, last: 2 }) }]
-  :clashes(clash) = hints.try_together(pin(6, 3), rules, 10) else panic("the pair has no room")
+  :clashes(clash) =
+    hints.try_and_remember(rules + [pin(6, 3)], 10) else panic("the pair has no room")
   expect clash.ranks.sorted() == [0, 1, 5, 6]
 }
 
 test "a short search leaves no hints" {
   var hints = Hints {}
-  expect start_of_pair(hints.try_together(pin(5, 1), [pair], 10)) == 2
+  expect start_of_pair(hints.try_and_remember([pair, pin(5, 1)], 10)) == 2
   expect hints.starts.is_empty()
 }

@@ -69,7 +69,9 @@ pub fn grant(wishes: [Rule], binding: [Rule], size: Size) -> List<Rule> {
   for next, wish in wishes {
     invariant every rule in granted { wishes[..next].has(rule) }
 
-    if hints.try_together(wish, binding + granted[..], size) is :fits(_) { granted.push(wish) }
+    if hints.try_and_remember(binding + granted[..] + [wish], size) is :fits(_) {
+      granted.push(wish)
+    }
   }
 
   granted
@@ -89,13 +91,13 @@ fn judge(
     any winner in binding { winner.source == source }
   }
 
-  :clashes(in_full) = hints.try_together(rule, binding, size) else return :honored
+  :clashes(in_full) = hints.try_and_remember(binding + [rule], size) else return :honored
   if rule.leeway == 0 {
     return :lost(winners_in(in_full, rule, binding, size, hints))
   }
 
   widest = rule.widened(rule.leeway, size)
-  if hints.try_together(widest, binding, size) is :clashes(clash) {
+  if hints.try_and_remember(binding + [widest], size) is :clashes(clash) {
     return :lost(winners_in(clash, widest, binding, size, hints))
   }
 
@@ -105,7 +107,7 @@ fn judge(
   var next = i128(min(likely_miss, miss - 1)), stride: i128 = 1
   while miss - too_near > 1 {
     guess: Count = if too_near < next < miss { Int(next) } else { too_near + (miss - too_near) / 2 }
-    if hints.try_together(rule.widened(guess, size), binding, size) is :clashes(found) {
+    if hints.try_and_remember(binding + [rule.widened(guess, size)], size) is :clashes(found) {
       too_near = guess
       clash = found
       next = guess + stride

@@ -1,4 +1,5 @@
-// Finds out whether some rules can all hold.
+// Finds out whether some rules can all hold. It joins their items into blocks (block.stet), and
+// searches for room for those (packing.stet). hints.stet can spare a run of trials some searching.
 
 part proofs/trial
 
@@ -8,34 +9,29 @@ import ./proofs/fit { Packing, cannot_fit }
 import ./proofs/seating { Seating, is_clash, name_only_ranks_below }
 import ./rule { Rule }
 
-pub type Trial = fits(Placement) | clashes(Clash)
+pub type Trial = fits(Placement) | clashes(Clash) | gave_up
 
-pub fn try_together(newcomer: Rule, others: [Rule], size: Size) -> Trial {
-  proved require name_only_ranks_below(size, others + [newcomer])
-  claim if result is :clashes(clash) { is_clash(clash.ranks, others + [newcomer], size) }
-
-  try_within(none, others + [newcomer], size) else panic("it has no limit")
-}
+// A brief trial gives up if it would take a long search. A full one never does.
+pub type Effort = full | brief
 
 // Even a search that never tries again can take one step back for each block.
 const brief_steps_back_per_block = 4
 
-// Returns none if it would take a long search.
-pub fn try_briefly(rules: [Rule], size: Size) -> Trial? {
+// Which clash it finds can depend on the order of the rules.
+pub fn try_together(rules: [Rule], size: Size, effort: Effort = :full) -> Trial {
   proved require name_only_ranks_below(size, rules)
-  claim if result is some(:clashes(clash)) { is_clash(clash.ranks, rules, size) }
-
-  try_within(brief_steps_back_per_block, rules, size)
-}
-
-fn try_within(steps_back_per_block: Int?, rules: [Rule], size: Size) -> Trial? {
-  proved require name_only_ranks_below(size, rules)
-  claim if result is some(:clashes(clash)) { is_clash(clash.ranks, rules, size) }
+  claim if result is :clashes(clash) { is_clash(clash.ranks, rules, size) }
+  claim if result is :gave_up { effort is :brief }
 
   blocks = block.join(rules, size) catch clash { return :clashes(clash) }
   pieces = block.pieces_of(blocks)
-  match packing.pack(pieces, 0, steps_back_per_block.map(each => each * blocks.size)) {
-    :gave_up => none
+  max_steps_back: Int? = match effort {
+    :full => none
+    :brief => brief_steps_back_per_block * blocks.size
+  }
+
+  match packing.pack(pieces, 0, max_steps_back) {
+    :gave_up => :gave_up
     :fits(spots) => :fits(Placement { blocks, spots })
     :jammed(jam) => {
       ranks = jam.flat_map(id => blocks[id].ranks)

@@ -9,9 +9,10 @@
 import bitset { BitSet }
 
 import ../block { Block }
+import ../hints { Hints }
 import ../proofs/seating { name_only_ranks_below }
 import ../rule { Rule, Window, named_ranks }
-import ../trial { Placement, Trial, try_briefly }
+import ../trial { Placement, Trial, try_together }
 import ./blame
 import ./needed { add_needed, add_needed_from_loser }
 
@@ -39,22 +40,31 @@ fn Forecast.left_at(self, count: Size) -> List<Rule> {
 }
 
 // These rules may include blocks that a clash would have left out, and be much harder to pack. So
-// a forecast makes no long search.
-fn Forecast.trial_at(self, count: Size) -> Trial? { try_briefly(@left_at(count) + [@loser], @size) }
+// a forecast makes no long search, and takes no hints, whose search has no limit.
+fn Forecast.trial_at(self, count: Size) -> Trial {
+  try_together(@left_at(count) + [@loser], @size, :brief)
+}
 
 // Adds to `needed` until the loser loses to just those. Returns false if it gives up.
 fn Forecast.find_winners(edit self) -> Bool {
   var enough = @rules.size
   for _ in 0..max_rounds {
-    :fits(first) = (@trial_at(0) else return false) else return true
-    var too_few: Size = 0, placement = first
+    var placement = match @trial_at(0) {
+      :fits(found) => found
+      :clashes(_) => return true
+      :gave_up => return false
+    }
+
+    var too_few: Size = 0
     while enough - too_few > 1 {
       guess = too_few + (enough - too_few) / 2
-      if (@trial_at(guess) else return false) is :fits(found) {
-        too_few = guess
-        placement = found
-      } else {
-        enough = guess
+      match @trial_at(guess) {
+        :fits(found) => {
+          too_few = guess
+          placement = found
+        }
+        :clashes(_) => enough = guess
+        :gave_up => return false
       }
     }
 
@@ -62,8 +72,8 @@ fn Forecast.find_winners(edit self) -> Bool {
     add_needed(edit @needed, @rules[enough], @left_at(enough) + [@loser], placement, @size)
 
     // One round is usually enough, and then there's no need to look from the loser.
-    if @trial_at(0) is some(:clashes(_)) { return true }
-    add_needed_from_loser(edit @needed, @loser, @left_at(enough), @size)
+    if @trial_at(0) is :clashes(_) { return true }
+    add_needed_from_loser(edit @needed, @loser, @left_at(enough), @size, Hints {})
   }
 
   false
@@ -100,7 +110,7 @@ fn Forecast.essential_through(self, ranks: [Size], clash: [Rule]) -> BitSet {
 
   var essential = BitSet.of(ranks)
   others = clash.filter(rule => not names_any(rule, essential))
-  some(:fits(placement)) = try_briefly(others, @size) else return BitSet()
+  :fits(placement) = try_together(others, @size, :brief) else return BitSet()
   by_trades = blame.reach_of(ranks[0], clash, placement) else return essential
   reach = by_trades.span(reach_by_pushing(ranks[0], clash, placement, @size))
   for rank, slot in placement.slots() {

@@ -29,7 +29,7 @@ test "it can't tell if a clash could leave out a winner" {
 test "an item can be pushed out through a group, as far as one that can't move" {
   rows = series + [(0, inside(0, 1)), (4, inside(4, 4)), (5, inside(5, 6))]
   rules = rows.map(((rank, demand)) => Rule { source: 0, rank, demand })
-  :fits(placement) = trial.try_together(rules[0], rules[1..], 10) else panic("they fit")
+  :fits(placement) = try_together(rules[1..] + [rules[0]], 10) else panic("they fit")
   stray = Rule { source: 0, rank: 9, demand: inside(0, 1) }
   expect reach_by_pushing(9, rules + [stray], placement, 10) == Window { first: 0, last: 4 }
 }

@@ -13,7 +13,7 @@ fn needed_with_last(rows: [(Size, Demand)]) -> List<Size> {
     Rule { source, rank: rows[source].0, demand: rows[source].1 }
   })
 
-  :fits(placement) = trial.try_together(others[0], others[1..], 10) else panic("the others fit")
+  :fits(placement) = trial.try_together(others[1..] + [others[0]], 10) else panic("the others fit")
   needed = also_needed(loser, others, placement, Set(), 10)
   Set.of(needed).keys().filter(source => source != loser.source).sorted()
 }

@@ -4,24 +4,30 @@
 import ../hints { Hints }
 import ../proofs/seating { name_only_ranks_below }
 import ../rule { Rule }
-import ../trial { Placement }
+import ../trial { Placement, try_together }
 import ./blame
 import ./group_blame
 
 // Among groups, a placement without the loser often shows more than one without a suspect does. The
 // other rules are enough to shut the loser out.
+//
+// This is only worth a short search. So pass hints only if the rules make the groups that they
+// know, since a search with hints has no limit.
 pub fn add_needed_from_loser(
   edit needed: Set<Size>,
   loser: Rule,
   others: [Rule],
   size: Size,
-  hints: Hints = Hints {},
+  hints: Hints,
 ) {
   proved require name_only_ranks_below(size, others + [loser])
 
-  if others.any(rule => rule.demand is :after(_))
-      and not others.all(rule => needed.has(rule.source))
-      and hints.try_briefly(others, size) is some(:fits(placement)) {
+  if not others.any(rule => rule.demand is :after(_)) { return }
+  if others.all(rule => needed.has(rule.source)) { return }
+
+  if hints.place_as_before(others, size) is some(placement) {
+    add_needed(edit needed, loser, others, placement, size)
+  } else if try_together(others, size, :brief) is :fits(placement) {
     add_needed(edit needed, loser, others, placement, size)
   }
 }

@@ -27,6 +27,7 @@ pub type Shortcuts {
 pub fn Shortcuts.new(loser: Rule, suspects: [Rule], size: Size, hints: Hints) -> Shortcuts {
   proved require name_only_ranks_below(size, suspects + [loser])
 
+  // No drop has cut a group up yet, so the hints still apply.
   var needed = Set<Size>()
   add_needed_from_loser(edit needed, loser, suspects, size, hints)
   Shortcuts { needed }
@@ -75,7 +76,9 @@ pub fn Shortcuts.after_drop(
 
   @is_first_run = false
   left = without(replay.dropped_next(loser, rules, @needed, size), suspects, winners, loser, size)
-  add_needed_from_loser(edit @needed, loser, left[..] + winners, size)
+
+  // Drops can cut groups into parts that the hints don't know, so they're no use here.
+  add_needed_from_loser(edit @needed, loser, left[..] + winners, size, Hints {})
   left
 }
 
@@ -98,8 +101,8 @@ fn without(
 
   dropped = Set.of(sources)
   fewer = suspects.filter(rule => not dropped.has(rule.source))
-  others = fewer[..] + winners
-  :clashes(clash) = try_together(loser, others, size) else panic("the loser still loses")
-  proof involved_rules_cannot_hold(clash.ranks, others + [loser], fewer + winners + [loser], size)
+  rules = fewer[..] + winners + [loser]
+  :clashes(clash) = try_together(rules, size) else panic("the loser still loses")
+  proof involved_rules_cannot_hold(clash.ranks, rules, rules, size)
   fewer
 }

@@ -59,7 +59,7 @@ fn suspects_in(clash: Clash, loser: Rule, binding: [Rule], size: Size) -> List<R
 
   // `without_idle` isn't proved, so a trial has to bear it out.
   fewer = blame.without_idle(loser, involved, size)
-  if fewer.size < involved.size and try_together(loser, fewer, size) is :clashes(same) {
+  if fewer.size < involved.size and try_together(fewer + [loser], size) is :clashes(same) {
     proof involved_rules_cannot_hold(same.ranks, fewer + [loser], fewer + [loser], size)
     return fewer
   }
@@ -89,23 +89,18 @@ fn winners_over(loser: Rule, take suspects: List<Rule>, size: Size, hints: Hints
       continue
     }
 
-    others = suspects[..] + winners[..]
-    match try_together(loser, others, size) {
+    others = suspects[..] + winners[..] + [loser]
+    match try_together(others, size) {
       :clashes(clash) => {
         suspects = involved_in(clash, suspects)
-        proof involved_rules_cannot_hold(
-          clash.ranks,
-          others + [loser],
-          suspects + winners + [loser],
-          size,
-        )
-
+        proof involved_rules_cannot_hold(clash.ranks, others, suspects + winners + [loser], size)
         suspects = shortcuts.after_drop(suspects, winners, loser, size)
       }
       :fits(placement) => {
         winners.push(weakest)
-        shortcuts.after_win(weakest, others + [loser], placement, size)
+        shortcuts.after_win(weakest, others, placement, size)
       }
+      :gave_up => panic("a full trial never gives up")
     }
   }
 

@@ -13,7 +13,7 @@ fn inside(first: Int, last: Int) -> Demand { :inside(Window { first, last }) }
 fn plain_winners(loser: Rule, take suspects: List<Rule>, size: Size) -> List<Size> {
   var winners = List<Rule>()
   while suspects.pop() is some(weakest) {
-    if try_together(loser, suspects[..] + winners[..], size) is :clashes(clash) {
+    if try_together(suspects[..] + winners[..] + [loser], size) is :clashes(clash) {
       suspects.retain(rule => clash.ranks.has(rule.rank))
     } else {
       winners.push(weakest)
@@ -78,7 +78,7 @@ test "the shortcuts name the winners that a search for every suspect would" {
 
       stronger = settled.binding.filter(other => other.source < rule.source)
       loser = rule.widened(denied, size)
-      :clashes(clash) = try_together(loser, stronger, size) else panic("it lost")
+      :clashes(clash) = try_together(stronger + [loser], size) else panic("it lost")
       suspects = suspects_in(clash, loser, stronger, size)
       expect winners == plain_winners(loser, suspects, size)
 
