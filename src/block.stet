@@ -74,6 +74,8 @@ pub fn join(rules: [Rule], size: Size) -> List<Block> fails Clash {
 // All that the rules ask of one item.
 type Member { slots: Window, leader: Size? = none, follower: Size? = none }
 
+// Each member gets the slots that `slots_left_by` would give it. Much of a trial's time is spent
+// here, so this works them out as it goes, for all the items in one pass.
 fn members_of(rules: [Rule], size: Size) -> Map<Size, Member> fails Clash {
   proved require name_only_ranks_below(size, rules)
   claim if fails clash { is_clash(clash.ranks, rules, size) }
@@ -87,7 +89,7 @@ fn members_of(rules: [Rule], size: Size) -> Map<Size, Member> fails Clash {
     }
   }
 
-  unbound = Member { slots: Window { first: 0, last: size - 1 } }
+  unbound = Member { slots: Window.whole_list(size) }
   var members = Map<Size, Member>()
   members.reserve(rules.size + 1)
   for rule in rules {

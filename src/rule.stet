@@ -8,6 +8,9 @@ import ./instruction { Count }
 // The slots from `first` to `last`, both included. There are none if `first` is the greater.
 pub data Window { first: Int, last: Int }
 
+// Every slot of a list of `size` items.
+pub fn Window.whole_list(size: Size) -> Window { Window { first: 0, last: size - 1 } }
+
 pub fn Window.has(self, slot: Int) -> Bool { @first <= slot <= @last }
 
 pub fn Window.is_empty(self) -> Bool { @first > @last }
@@ -40,10 +43,28 @@ pub fn Rule.widened(self, miss: Count, size: Size) -> Rule {
 
   // An end that saturates is outside the list, so it's cut off anyway.
   wide = Window { first: window.first.saturating_sub(miss), last: window.last.saturating_add(miss) }
-  Rule { ..self, demand: :inside(wide.intersection(Window { first: 0, last: size - 1 })) }
+  Rule { ..self, demand: :inside(wide.intersection(Window.whole_list(size))) }
 }
 
-pub fn Rule.names(self, rank: Size) -> Bool { @rank == rank or @demand == :after(rank) }
+// Returns the slots that it leaves its own item. A tie leaves it all of them, since what a tie
+// rules out depends on the rest of the block.
+pub fn Rule.slots(self, size: Size) -> Window {
+  match @demand {
+    :inside(window) => window.intersection(Window.whole_list(size))
+    :after(_) => Window.whole_list(size)
+  }
+}
+
+// Returns the slots that some rules on one item leave it.
+pub fn slots_left_by(rules: [Rule], size: Size) -> Window {
+  var slots = Window.whole_list(size)
+  for rule in rules { slots = slots.intersection(rule.slots(size)) }
+  slots
+}
+
+pub fn Rule.names_any(self, ranks: BitSet) -> Bool {
+  ranks.has(@rank) or (@demand is :after(leader) and ranks.has(leader))
+}
 
 pub fn named_ranks(rules: [Rule]) -> BitSet {
   claim every rank: Size { result.has(rank) == is_named(rank, rules) }

@@ -3,7 +3,7 @@
 
 import ../block { Block }
 import ../proofs/seating { name_only_ranks_below }
-import ../rule { Rule, Window, named_ranks }
+import ../rule { Rule, Window, named_ranks, slots_left_by }
 import ../trial { Placement }
 
 // If the clash has more items than the stretch of slots that they're kept in, it only needs the
@@ -33,15 +33,15 @@ fn overfull_stretch(blocks: [Block]) -> Window? {
 }
 
 // Returns the sources of limits that one item would stay in the stretch without.
-fn idle_limits(limits: [Limit], stretch: Window, loser: Size, size: Size) -> List<Size> {
+fn idle_limits(limits: [Rule], stretch: Window, loser: Size, size: Size) -> List<Size> {
   // An end of the list holds an item in, just as a limit does.
-  windows = limits.map(limit => limit.window) + [Window { first: 0, last: size - 1 }]
+  windows = limits.map(limit => limit.slots(size)) + [Window.whole_list(size)]
   var holding_top: Int = windows.count(window => window.first >= stretch.first)
   var holding_bottom: Int = windows.count(window => window.last <= stretch.last)
   var idle = List<Size>()
-  for limit in reverse limits {
-    left_at_top = holding_top - Int(limit.window.first >= stretch.first)
-    left_at_bottom = holding_bottom - Int(limit.window.last <= stretch.last)
+  for at, limit in reverse limits {
+    left_at_top = holding_top - Int(windows[at].first >= stretch.first)
+    left_at_bottom = holding_bottom - Int(windows[at].last <= stretch.last)
     if limit.source == loser or left_at_top == 0 or left_at_bottom == 0 { continue }
     holding_top = left_at_top
     holding_bottom = left_at_bottom
@@ -56,28 +56,33 @@ fn idle_limits(limits: [Limit], stretch: Window, loser: Size, size: Size) -> Lis
 //
 // The winner's item has strayed from its window. A lone item within its reach could take the
 // stray's slot. If that breaks just one rule, the clash needs that rule too.
-pub fn also_needed(winner: Rule, others: [Rule], placement: Placement) -> List<Size> {
+pub fn also_needed(winner: Rule, others: [Rule], placement: Placement, size: Size) -> List<Size> {
   limits = limits_on_lone_items(others + [winner])
-  reach = reach_from(window_of(limits.get(winner.rank) else return []), limits, placement)
+  reach = reach_from(winner.rank, limits, placement, size) else return []
   stray_slot = placement.slot_for(winner.rank)
   placement.spots.filter_map(spot => {
     if not reach.has(spot.start) { return none }
     own = try limits.get(placement.blocks[spot.id].head())
-    [broken] = own.filter(limit => not limit.window.has(stray_slot)) else return none
+    [broken] = own.filter(limit => not limit.slots(size).has(stray_slot)) else return none
     broken.source
   })
 }
 
 // Returns the slots that would each make room for a stray if they were free, or none unless it's a
 // lone item. The placement meets all the rules on other items.
-pub fn reach_of(stray: Size, rules: [Rule], placement: Placement) -> Window? {
-  limits = limits_on_lone_items(rules)
-  reach_from(window_of(try limits.get(stray)), limits, placement)
+pub fn reach_of(stray: Size, rules: [Rule], placement: Placement, size: Size) -> Window? {
+  reach_from(stray, limits_on_lone_items(rules), placement, size)
 }
 
 // The stray could have any lone item's slot in its window, and that item could have another's, and
 // so on.
-fn reach_from(window: Window, limits: Map<Size, List<Limit>>, placement: Placement) -> Window {
+fn reach_from(
+  stray: Size,
+  limits: Map<Size, List<Rule>>,
+  placement: Placement,
+  size: Size,
+) -> Window? {
+  window = slots_left_by(try limits.get(stray), size)
   spots = placement.spots
   var reach = window, top = spots.partition_point(spot => spot.start < window.first), bottom = top
   loop {
@@ -93,28 +98,19 @@ fn reach_from(window: Window, limits: Map<Size, List<Limit>>, placement: Placeme
     }
 
     own = limits.get(placement.blocks[spot.id].head()) else continue
-    reach = reach.span(window_of(own))
+    reach = reach.span(slots_left_by(own, size))
   }
 }
 
-// A rule that keeps its item inside a window.
-type Limit { source: Size, window: Window }
-
-// Returns the limits by rank, each list in the order of the rules.
-fn limits_on_lone_items(rules: [Rule]) -> Map<Size, List<Limit>> {
-  tied = named_ranks(rules.filter(rule => rule.demand is :after(_)))
-  var limits = Map<Size, List<Limit>>()
+// Returns the limits by rank, each list in the order of the rules. A limit is any rule but a tie.
+fn limits_on_lone_items(rules: [Rule]) -> Map<Size, List<Rule>> {
+  ties = rules.filter(rule => rule.demand is :after(_))
+  tied = named_ranks(ties)
+  var limits = Map<Size, List<Rule>>()
+  limits.reserve(rules.size - ties.size)
   for rule in rules {
-    if rule.demand is :inside(window) and not tied.has(rule.rank) {
-      limits.get_or_insert(rule.rank, []).push(Limit { source: rule.source, window })
-    }
+    if not tied.has(rule.rank) { limits.get_or_insert(rule.rank, []).push(rule) }
   }
 
   limits
-}
-
-fn window_of(limits: [Limit]) -> Window {
-  var window = limits[0].window
-  for limit in limits { window = window.intersection(limit.window) }
-  window
 }

@@ -29,7 +29,7 @@ fn needed_with_first(rows: [(Size, Demand)]) -> List<Size> {
   rules = rules_of(rows)
   blocks = block.join(rules[1..], 10)
   :fits(spots) = packing.pack(block.pieces_of(blocks), 0) else panic("the first rule is needed")
-  also_needed(rules[0], rules[1..], trial.Placement { blocks, spots }).sorted()
+  also_needed(rules[0], rules[1..], trial.Placement { blocks, spots }, 10).sorted()
 }
 
 test "one pin that's needed shows that the others in a full window are" {

@@ -12,6 +12,11 @@ type Remains { source: Size, parts: [Train; 2] }
 // A rule on the item at this offset in a block, and the starts that it leaves the block.
 type Term { source: Size, offset: Int, is_tie: Bool, starts: Window }
 
+fn Term.new(rule: Rule, offset: Int, size: Size) -> Term {
+  starts = rule.slots(size).shifted(-offset)
+  Term { source: rule.source, offset, is_tie: rule.demand is :after(_), starts }
+}
+
 // `by_rank` has the rules on each item, for a list of `size` items.
 pub fn Chain.new(ranks: [Size], by_rank: Map<Size, List<Rule>>, size: Size) -> Chain {
   terms = terms_on(ranks, by_rank, size)
@@ -21,7 +26,7 @@ pub fn Chain.new(ranks: [Size], by_rank: Map<Size, List<Rule>>, size: Size) -> C
   var later = List.filled(terms.size + 1, Window { first: -ranks.size, last: size - ranks.size })
   for at, term in reverse terms { later[at] = later[at + 1].intersection(term.starts) }
 
-  var earlier = Window { first: 0, last: size - 1 }, remains = List<Remains>()
+  var earlier = Window.whole_list(size), remains = List<Remains>()
   for at, term in terms {
     if parts_without(term, earlier, later[at + 1], ranks.size, is_ring, size) is some(parts) {
       remains.push(Remains { source: term.source, parts })
@@ -34,28 +39,15 @@ pub fn Chain.new(ranks: [Size], by_rank: Map<Size, List<Rule>>, size: Size) -> C
   Chain { size: ranks.size, starts, remains }
 }
 
-// Returns the terms from the top of the block down. It leaves out a tie that's given twice.
+// Returns the terms from the top of the block down. It leaves out a tie that's given twice. Each
+// rule has its own term, so that it can be left out by itself.
 fn terms_on(ranks: [Size], by_rank: Map<Size, List<Rule>>, size: Size) -> List<Term> {
   var terms = List<Term>()
   for offset, rank in ranks {
     own = by_rank.get(rank) else continue
-    if own.filter(rule => rule.demand is :after(_)) is [tie] {
-      terms.push(Term {
-        source: tie.source,
-        offset,
-        is_tie: true,
-        starts: Window { first: -size, last: size },
-      })
-    }
-
+    if own.filter(rule => rule.demand is :after(_)) is [tie] { terms.push(Term(tie, offset, size)) }
     for rule in own {
-      :inside(slots) = rule.demand else continue
-      terms.push(Term {
-        source: rule.source,
-        offset,
-        is_tie: false,
-        starts: slots.shifted(-offset),
-      })
+      if rule.demand is :inside(_) { terms.push(Term(rule, offset, size)) }
     }
   }
 

@@ -11,7 +11,7 @@ import bitset { BitSet }
 import ../block { Block }
 import ../hints { Hints }
 import ../proofs/seating { name_only_ranks_below }
-import ../rule { Rule, Window, named_ranks }
+import ../rule { Rule, Window, named_ranks, slots_left_by }
 import ../trial { Placement, Trial, try_together }
 import ./blame
 import ./needed { add_needed, add_needed_from_loser }
@@ -109,9 +109,9 @@ fn Forecast.essential_through(self, ranks: [Size], clash: [Rule]) -> BitSet {
   proved require name_only_ranks_below(@size, clash)
 
   var essential = BitSet.of(ranks)
-  others = clash.filter(rule => not names_any(rule, essential))
+  others = clash.filter(rule => not rule.names_any(essential))
   :fits(placement) = try_together(others, @size, :brief) else return BitSet()
-  by_trades = blame.reach_of(ranks[0], clash, placement) else return essential
+  by_trades = blame.reach_of(ranks[0], clash, placement, @size) else return essential
   reach = by_trades.span(reach_by_pushing(ranks[0], clash, placement, @size))
   for rank, slot in placement.slots() {
     if reach.has(slot) { essential.add(rank) }
@@ -124,11 +124,7 @@ fn Forecast.essential_through(self, ranks: [Size], clash: [Rule]) -> BitSet {
 // as far as one that's at the end of its own window. Returns the slots that would each make room
 // for that if they were free.
 fn reach_by_pushing(stray: Size, clash: [Rule], placement: Placement, size: Size) -> Window {
-  var own = Window { first: 0, last: size - 1 }
-  for rule in clash {
-    if rule.rank == stray and rule.demand is :inside(window) { own = own.intersection(window) }
-  }
-
+  own = slots_left_by(clash.filter(rule => rule.rank == stray), size)
   last_start = placement.spots.filter(spot => own.has(spot.start)).last()?.start
   first_end = placement.spots
     .map(spot => spot.start + placement.blocks[spot.id].size() - 1)
@@ -164,8 +160,4 @@ fn Forecast.find_stranded(self, winning: [Block], essential: BitSet, count: Size
 
 fn Forecast.blocks_at(self, count: Size) -> List<Block> {
   block.join(@left_at(count), @size) catch _ { panic("binding rules don't clash") }
-}
-
-fn names_any(rule: Rule, ranks: BitSet) -> Bool {
-  ranks.has(rule.rank) or (rule.demand is :after(leader) and ranks.has(leader))
 }

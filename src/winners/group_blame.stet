@@ -37,7 +37,7 @@ pub fn also_needed(
 
   // Or it could keep them all, if another block makes way.
   spots = placement.spots.filter(spot => not is_stray[spot.id])
-  reach = blame.reach_of(broken.rank, rules, placement)
+  reach = blame.reach_of(broken.rank, rules, placement, size)
   mending = Mending.new(stray, reach, spots, placement) else return needed
   in_doubt = Set.of(rules.filter(rule => not known.has(rule.source)).map(rule => rule.rank))
   for at, spot in spots {

@@ -42,6 +42,6 @@ pub fn add_needed(
   size: Size,
 ) {
   needed.add(broken.source)
-  needed.extend(blame.also_needed(broken, others, placement))
+  needed.extend(blame.also_needed(broken, others, placement, size))
   needed.extend(group_blame.also_needed(broken, others, placement, needed, size))
 }

@@ -9,7 +9,7 @@ import bitset { BitSet }
 import ../block
 import ../packing { Piece }
 import ../proofs/seating { name_only_ranks_below }
-import ../rule { Rule, Window }
+import ../rule { Rule, Window, slots_left_by }
 import ./overlaps { Overlaps }
 
 // Returns the sources of the suspects that are dropped before one is found to be needed. The rules
@@ -50,7 +50,7 @@ fn Lineup.new(take rules: List<Rule>, list_size: Size) -> Lineup? {
   proved require name_only_ranks_below(list_size, rules)
 
   // With their real windows, the blocks might have nowhere to start.
-  anywhere = Window { first: 0, last: list_size - 1 }
+  anywhere = Window.whole_list(list_size)
   loosened = rules.map(rule => {
     if rule.demand is :after(_) { rule } else { Rule { ..rule, demand: :inside(anywhere) } }
   })
@@ -103,14 +103,9 @@ fn Lineup.try_to_drop(edit self, weakest: Size) -> Bool {
 }
 
 fn Lineup.update_slots(edit self, position: Size) {
-  var slots = Window { first: 0, last: @list_size - 1 }
-  for at in @naming[position] {
-    if not @dropped.has(at) and @rules[at].demand is :inside(window) {
-      slots = slots.intersection(window)
-    }
-  }
-
-  @shifted_slots.set(position, slots.shifted(-position))
+  // A tie that names the item as a leader is among these, but no tie takes a slot away.
+  left = @naming[position].filter_map(at => if @dropped.has(at) { none } else { @rules[at] })
+  @shifted_slots.set(position, slots_left_by(left, @list_size).shifted(-position))
 }
 
 // Whether a rule still ties the item to the one before it.
