@@ -42,7 +42,7 @@ pub type Arrangement<Item: Key + Copy + Owned> {
 }
   claim is_in_order(@items, @explainer.order, @ranking)
   claim are_binding_or_landing_for(
-    @instructions, @outcomes, @explainer.binding, @ranking, @items.size,
+    @instructions, @outcomes, @explainer.rules, @ranking, @items.size,
   )
 
 // Builds one list from the ranked items, best first, and the instructions. Taking the strongest
@@ -133,7 +133,6 @@ pub fn arrange<Item: Key + Copy + Owned>(
   ranking = Ranking<Item>.new(ranked)
   rules = ranking.rules_for(instructions)
   settlement = settle_by_priority(rules, instructions, ranked.size)
-  spec settled = settlement
 
   outcomes = List.filled_by(instructions.size, source => {
     outcome_of(ranking.absent_items(instructions[source]), settlement.verdicts.get(source))
@@ -142,14 +141,18 @@ pub fn arrange<Item: Key + Copy + Owned>(
   // Sides are chosen once every outcome is settled, so that no instruction yields to a side.
   wishes = strongest_first(ranking.landings(:below, instructions, outcomes), instructions)
   landed_below = settle.grant(wishes, settlement.binding, ranked.size)
-  spec granted = landed_below
   landed_above = ranking.landings(:above, instructions, outcomes)
     .filter(rule => landed_below.all(other => other.source != rule.source))
 
+  // The next statement uses up both lists, and the proofs at the end still need them. A `spec` name
+  // is only for proofs, so nothing is copied.
+  spec settled = settlement
+  spec granted = landed_below
+
   // A tie between explanations goes to the rule that comes first here.
-  binding = (settlement.binding + landed_below).sorted_by(rule => rule.source)
-  blocks = block.join(binding, ranked.size) catch _ { panic("binding rules don't clash") }
-  order = order_for(binding, landed_above, ranked.size)
+  final_rules = (settlement.binding + landed_below).sorted_by(rule => rule.source)
+  blocks = block.join(final_rules, ranked.size) catch _ { panic("the final rules don't clash") }
+  order = order_for(final_rules, landed_above, ranked.size)
   items = order.applied_to(ranked)
 
   proof outcomes_are_justified(rules, settled, outcomes, instructions, ranked, ranking)
@@ -157,14 +160,14 @@ pub fn arrange<Item: Key + Copy + Owned>(
   proof pins_land_below_if_they_can(
     items, order, wishes, granted, settled.binding, outcomes, instructions, ranked, ranking,
   )
-  proof named_items_are_touched(binding, outcomes, instructions, ranked, ranking)
+  proof named_items_are_touched(final_rules, outcomes, instructions, ranked, ranking)
 
   Arrangement {
     items,
     outcomes,
     instructions,
     ranking,
-    explainer: Explainer(order, binding, blocks),
+    explainer: Explainer(order, final_rules, blocks),
   }
 }
 
@@ -239,14 +242,14 @@ fn strongest_first<Item: Owned>(
   rules
 }
 
-// The implied rules hold in any list that meets the binding ones. Among groups, knowing them can
+// The implied rules hold in any list that meets the others. Among groups, knowing them can
 // spare the layout a long search.
-fn order_for(binding: [Rule], implied: [Rule], size: Size) -> Order {
-  proved require name_only_ranks_below(size, binding + implied)
+fn order_for(rules: [Rule], implied: [Rule], size: Size) -> Order {
+  proved require name_only_ranks_below(size, rules + implied)
 
-  blocks = block.join(binding + implied, size) catch _ { panic("implied rules add no clash") }
+  blocks = block.join(rules + implied, size) catch _ { panic("implied rules add no clash") }
   proposed = layout.lay_out(blocks, size)
-  Order.checked(proposed, size, binding) else panic("the layout keeps the package's promises")
+  Order.checked(proposed, size, rules) else panic("the layout keeps the package's promises")
 }
 
 fn outcome_of<Item: Owned>(take absent: List<Item>, verdict: read Verdict?) -> Outcome<Item> {

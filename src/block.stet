@@ -1,4 +1,11 @@
 // Joins the items that rules keep together into blocks, and works out where each block may start.
+//
+// There are three words for items that belong together, in the code and in the tests:
+// - A *series* is what a caller asks for: items that `:after` instructions would put one after
+//   another. The rule for such an instruction is a *tie*.
+// - A *group* is two or more items that ties really do keep together. A series falls into several
+//   groups if some of its ties yield, or haven't been settled yet.
+// - A *block* is what gets placed as one: a group, or a *lone* item that some rule names.
 
 part proofs/block
 

@@ -4,7 +4,7 @@ fn inside(rank: Size, first: Int, last: Int) -> Rule {
 
 fn after(rank: Size, leader: Size) -> Rule { Rule { source: 0, rank, demand: :after(leader) } }
 
-test "a chain becomes one block, which has to end inside the list" {
+test "a series becomes one block, which has to end inside the list" {
   expect join([after(1, 4), after(4, 7), after(1, 4)], 10)
     == [Block { ranks: [7, 4, 1], starts: Window { first: 0, last: 7 } }]
 }

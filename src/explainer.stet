@@ -18,23 +18,24 @@ pub type Cause =
 
 pub type Explainer {
   pub readonly order: Order,
-  pub readonly binding: List<Rule>,
+  // The binding rules, and one more for each near pin that landed below, which holds it there.
+  pub readonly rules: List<Rule>,
   blocks: List<Block>,
   touched: BitSet,
 }
-  claim is_built_from(@order, @binding, @blocks)
-  claim every rank: Size { @touched.has(rank) == is_named(rank, @binding) }
+  claim is_built_from(@order, @rules, @blocks)
+  claim every rank: Size { @touched.has(rank) == is_named(rank, @rules) }
 
 pub fn Explainer.new(
   take order: Order,
-  take binding: List<Rule>,
+  take rules: List<Rule>,
   take blocks: List<Block>,
 ) -> Explainer {
-  proved require is_built_from(order, binding, blocks)
-  claim result.order == old order and result.binding == old binding
+  proved require is_built_from(order, rules, blocks)
+  claim result.order == old order and result.rules == old rules
 
-  touched = named_ranks(binding)
-  Explainer { order, binding, blocks, touched }
+  touched = named_ranks(rules)
+  Explainer { order, rules, blocks, touched }
 }
 
 pub fn Explainer.slot_of(self, rank: Size) -> Size { @order.slots[rank] }
@@ -133,7 +134,7 @@ fn Explainer.furthest_untouched_trade(self, block: Block) -> Int? {
 // the trades. A tie goes to a rule on the item of this rank.
 fn Explainer.deciding_rule(self, rank: Size, block: Block, trades: [Trade]) -> Rule? {
   claim if result is some(rule) {
-    @binding.has(rule) and 0 <= @slot_of(rule.rank) - @slot_of(block.head()) < block.size()
+    @rules.has(rule) and 0 <= @slot_of(rule.rank) - @slot_of(block.head()) < block.size()
   }
 
   anywhere = Window { first: 0, last: @order.ranks.size - block.size() }
@@ -141,7 +142,7 @@ fn Explainer.deciding_rule(self, rank: Size, block: Block, trades: [Trade]) -> R
 
   // A follower that was ranked above the head leaves its place, so the head rises by one.
   ranked_start = block.head() - block.ranks.count(follower => follower < block.head())
-  deciding = @binding.filter_map(rule => {
+  deciding = @rules.filter_map(rule => {
     :inside(window) = rule.demand else return none
     offset = @slot_of(rule.rank) - start
     if not 0 <= offset < block.size() { return none }
@@ -158,7 +159,7 @@ fn Explainer.deciding_rule(self, rank: Size, block: Block, trades: [Trade]) -> R
 }
 
 fn Explainer.source_of_tie(self, follower: Size) -> Size {
-  tie = @binding.first_where(rule => rule.rank == follower and rule.demand is :after(_))
+  tie = @rules.first_where(rule => rule.rank == follower and rule.demand is :after(_))
   tie?.source else panic("a rule ties each follower to its leader")
 }
 
@@ -166,11 +167,11 @@ fn Explainer.have_crossed(self, rank: Size, other: Size) -> Bool {
   (other < rank) != (@slot_of(other) < @slot_of(rank))
 }
 
-spec fn is_built_from(order: Order, binding: [Rule], blocks: [Block]) -> Bool {
-  (every rule in binding { order.meets(rule) })
-    and keeps_unnamed_in_order(order.ranks, binding)
-    and hold_each_named(blocks, binding)
-    and every block in blocks { block.follows_from(binding, order.ranks.size) }
+spec fn is_built_from(order: Order, rules: [Rule], blocks: [Block]) -> Bool {
+  (every rule in rules { order.meets(rule) })
+    and keeps_unnamed_in_order(order.ranks, rules)
+    and hold_each_named(blocks, rules)
+    and every block in blocks { block.follows_from(rules, order.ranks.size) }
 }
 
 // Whether the first item was ranked below the second, and is now above it.
@@ -187,11 +188,11 @@ spec fn Explainer.has_crossed_only_touched(self, rank: Size) -> Bool {
 spec fn Explainer.is_true_cause(self, cause: Cause, rank: Size) -> Bool {
   slot = @order.slots.get(rank) else return false
   match cause {
-    :instructed(source) => any rule in @binding { rule.source == source and rule.rank == rank }
-    :carried(source) => any rule in @binding {
+    :instructed(source) => any rule in @rules { rule.source == source and rule.rank == rank }
+    :carried(source) => any rule in @rules {
       rule.source == source and @order.slots.get(rule.rank) is some(below) and slot < below
     }
-    :found_room(source) => any rule in @binding {
+    :found_room(source) => any rule in @rules {
       rule.source == source and rule.demand == :after(rank)
     }
     :unmoved => slot == rank

@@ -2,7 +2,7 @@
 
 import pins { Arrangement, Instruction, any_distance }
 
-import ./support/series { ask_each, chain, numbers, runs }
+import ./support/series { ask_each, tie_together, numbers, runs }
 
 const item_count = 10_000
 const time_limit = 10s
@@ -34,7 +34,7 @@ fn twelve_groups_among_near_pins(edit timer: Timer) {
   groups = runs(12, 2, 7)
   result = timer.arrange(
     "twelve groups among near pins",
-    groups.flat_map(group => chain(group))
+    groups.flat_map(group => tie_together(group))
       + ask_each(groups.map(group => group[0]), at => :keep_in_top(60 + 2 * at), 10)
       + ask_each(numbers(1001, 1300), at => :pin(1 + 37 * at % 151), 0, any_distance),
   )
@@ -50,7 +50,8 @@ fn twelve_groups_among_near_pins(edit timer: Timer) {
 
 fn lifts_within_a_series(edit timer: Timer) {
   items = numbers(1, 1500)
-  result = timer.arrange("lifts within a series", chain(items) + ask_each(items, _ => :lift(5)))
+  result =
+    timer.arrange("lifts within a series", tie_together(items) + ask_each(items, _ => :lift(5)))
   confirm(result.items == numbers(1, item_count))
   confirm(honors_first(1500, result))
   confirm(result.outcomes[1500..].all(outcome => outcome is :yielded(_)))
@@ -59,7 +60,7 @@ fn lifts_within_a_series(edit timer: Timer) {
 }
 
 fn series_pinned_first() -> List<Instruction<Int>> {
-  chain(numbers(1, 1000)) + ask_each([1], _ => :pin(1), 10)
+  tie_together(numbers(1, 1000)) + ask_each([1], _ => :pin(1), 10)
 }
 
 fn boosts_against_a_series(edit timer: Timer) {
@@ -85,7 +86,7 @@ fn small_groups_pinned_at_one_place(edit timer: Timer) {
   groups = runs(300, 1, 4)
   result = timer.arrange(
     "small groups pinned at one place",
-    groups.flat_map(group => chain(group))
+    groups.flat_map(group => tie_together(group))
       + ask_each(groups.map(group => group[0]), _ => :pin(5000), 0, any_distance),
   )
 

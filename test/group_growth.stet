@@ -4,7 +4,7 @@
 import pins { Instruction, any_distance }
 import random
 
-import ./support/series { ask_each, chain, numbers, runs }
+import ./support/series { ask_each, tie_together, numbers, runs }
 import ./support/yardstick
 
 const series_size = 320
@@ -32,7 +32,7 @@ fn Judge.time(edit self, name: Str, item_count: Size, instructions: [Instruction
 type Tying = forward | backward | shuffled
 
 fn Tying.links(self, items: [Int]) -> List<Instruction<Int>> {
-  var links = chain(items), rng = random.new(1)
+  var links = tie_together(items), rng = random.new(1)
   match self {
     :forward => {}
     :backward => links.reverse()
@@ -107,7 +107,7 @@ fn time_small_groups(edit judge: Judge) {
       judge.time(
         "groups of {smallest} to {largest} pinned at {place}",
         5000,
-        groups.flat_map(group => chain(group))
+        groups.flat_map(group => tie_together(group))
           + ask_each(groups.map(group => group[0]), _ => :pin(place), 0, any_distance),
       )
     }
@@ -121,7 +121,7 @@ fn time_groups_among_pins(edit judge: Judge) {
       judge.time(
         "{count} groups among pins {step} apart",
         5000,
-        groups.flat_map(group => chain(group))
+        groups.flat_map(group => tie_together(group))
           + ask_each(groups.map(group => group[0]), at => :keep_in_top(5 * count + 2 * at), 10)
           + ask_each(numbers(1001, 1150), at => :pin(1 + step * at % 151), 0, any_distance),
       )

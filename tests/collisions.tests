@@ -3,7 +3,7 @@
 
 import pins { any_distance }
 
-import ../test/support/series { ask_each, chain, numbers }
+import ../test/support/series { ask_each, tie_together, numbers }
 import ./letters { arranged, ask, spelled }
 
 fn indexes(first: Int, last: Int) -> List<Size> { numbers(first, last).map(index => Size(index)) }
@@ -24,7 +24,7 @@ test "of two pins that say the same, a loser yields to the stronger" {
 fn boosts_against_a_pinned_series(pin_priority: Int) -> List<pins.Outcome<Int>> {
   result = pins.arrange(
     numbers(1, 300),
-    chain(numbers(1, 200))
+    tie_together(numbers(1, 200))
       + ask_each(numbers(1, 100), at => :pin(at + 1), pin_priority)
       + ask_each([300], _ => :keep_in_top(80))
       + ask_each([299], _ => :keep_in_top(80), leeway: any_distance),

@@ -18,7 +18,7 @@ test "bystanders are told who crossed them" {
   ]
 }
 
-test "each item of a chain has its own reason" {
+test "each item of a group has its own reason" {
   expect lines("abcd", [ask('c', :after('b')), ask('d', :after('c')), ask('d', :pin(3))])[..3] == [
     "1. b (was 2): kept together with d, which is pinned at 3",
     "2. c (was 3): placed directly after b",

@@ -52,19 +52,19 @@ fn idle_limits(limits: [Rule], stretch: Window, loser: Size, size: Size) -> List
 }
 
 // Returns the sources of more rules that a clash needs, given a placement that meets all of its
-// rules but `winner`.
+// rules but `broken`. That may be the loser or a winner.
 //
-// The winner's item has strayed from its window. A lone item within its reach could take the
+// The broken rule's item has strayed from its window. A lone item within its reach could take the
 // stray's slot. If that breaks just one rule, the clash needs that rule too.
-pub fn also_needed(winner: Rule, others: [Rule], placement: Placement, size: Size) -> List<Size> {
-  limits = limits_on_lone_items(others + [winner])
-  reach = reach_from(winner.rank, limits, placement, size) else return []
-  stray_slot = placement.slot_for(winner.rank)
+pub fn also_needed(broken: Rule, others: [Rule], placement: Placement, size: Size) -> List<Size> {
+  limits = limits_on_lone_items(others + [broken])
+  reach = reach_from(broken.rank, limits, placement, size) else return []
+  stray_slot = placement.slot_for(broken.rank)
   placement.spots.filter_map(spot => {
     if not reach.has(spot.start) { return none }
     own = try limits.get(placement.blocks[spot.id].head())
-    [broken] = own.filter(limit => not limit.slots(size).has(stray_slot)) else return none
-    broken.source
+    [in_the_way] = own.filter(limit => not limit.slots(size).has(stray_slot)) else return none
+    in_the_way.source
   })
 }
 

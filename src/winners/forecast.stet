@@ -102,17 +102,17 @@ fn Forecast.keeps_winners(self, known: Set<Size>) -> Bool {
   false
 }
 
-// Returns no ranks unless it finds that the clash's rules can all hold without those that name
-// these items. Then it returns these, and any others whose slots a lone one could have in their
-// place.
-fn Forecast.essential_through(self, ranks: [Size], clash: [Rule]) -> BitSet {
-  proved require name_only_ranks_below(@size, clash)
+// The rules can't all hold. This returns no ranks unless it finds that they can without those that
+// name these items. Then it returns these, and any others whose slots a lone one could have in
+// their place.
+fn Forecast.essential_through(self, ranks: [Size], rules: [Rule]) -> BitSet {
+  proved require name_only_ranks_below(@size, rules)
 
   var essential = BitSet.of(ranks)
-  others = clash.filter(rule => not rule.names_any(essential))
+  others = rules.filter(rule => not rule.names_any(essential))
   :fits(placement) = try_together(others, @size, :brief) else return BitSet()
-  by_trades = blame.reach_of(ranks[0], clash, placement, @size) else return essential
-  reach = by_trades.span(reach_by_pushing(ranks[0], clash, placement, @size))
+  by_trades = blame.reach_of(ranks[0], rules, placement, @size) else return essential
+  reach = by_trades.span(reach_by_pushing(ranks[0], rules, placement, @size))
   for rank, slot in placement.slots() {
     if reach.has(slot) { essential.add(rank) }
   }
@@ -123,8 +123,8 @@ fn Forecast.essential_through(self, ranks: [Size], clash: [Rule]) -> BitSet {
 // A lone stray can also go between two blocks in its window, and push the items on one side along,
 // as far as one that's at the end of its own window. Returns the slots that would each make room
 // for that if they were free.
-fn reach_by_pushing(stray: Size, clash: [Rule], placement: Placement, size: Size) -> Window {
-  own = slots_left_by(clash.filter(rule => rule.rank == stray), size)
+fn reach_by_pushing(stray: Size, rules: [Rule], placement: Placement, size: Size) -> Window {
+  own = slots_left_by(rules.filter(rule => rule.rank == stray), size)
   last_start = placement.spots.filter(spot => own.has(spot.start)).last()?.start
   first_end = placement.spots
     .map(spot => spot.start + placement.blocks[spot.id].size() - 1)
@@ -136,7 +136,7 @@ fn reach_by_pushing(stray: Size, clash: [Rule], placement: Placement, size: Size
   }
 
   slots = placement.slots()
-  for rule in clash {
+  for rule in rules {
     :inside(window) = rule.demand else continue
     slot = slots.get(rule.rank) else continue
     if slot == window.last and last_start is some(start) and slot >= start {

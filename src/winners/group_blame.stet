@@ -8,7 +8,7 @@ import ../packing { Spot }
 import ../rule { Rule, Window }
 import ../trial { Placement }
 import ./blame
-import ./chain { Chain }
+import ./breakdown { Breakdown }
 import ./train { Row, Train }
 
 // Returns the sources of more rules that a clash needs, given a placement that meets all of its
@@ -25,7 +25,7 @@ pub fn also_needed(
 
   by_rank = rules.group_by(rule => rule.rank)
   strayed = mended_ranks(broken, placement) else return []
-  stray = Chain(strayed, by_rank, size)
+  stray = Breakdown(strayed, by_rank, size)
   is_stray = placement.blocks.map(one => one.head() == strayed[0] or one.head() == broken.rank)
 
   // The stray block could break another of its own rules.
@@ -46,7 +46,7 @@ pub fn also_needed(
 
     ways = mending.ways_without(at, Window { first: spot.start, last: spot.start + ranks.size - 1 })
     if ways.is_empty() { continue }
-    own = Chain(ranks, by_rank, size)
+    own = Breakdown(ranks, by_rank, size)
     for trains in ways { needed.extend(own.needed_among(trains)) }
   }
 
@@ -89,7 +89,7 @@ type Mending {
 }
 
 // Returns none if the stray has nowhere to go, whatever the others do.
-fn Mending.new(mended: Chain, reach: Window?, spots: [Spot], placement: Placement) -> Mending? {
+fn Mending.new(mended: Breakdown, reach: Window?, spots: [Spot], placement: Placement) -> Mending? {
   stray = try Train.of(mended.size, mended.starts)
   trains = spots.map(spot => sliding(spot, placement))
   ends = Set.of([

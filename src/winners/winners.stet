@@ -13,7 +13,7 @@
 // shortcuts.stet decides when to use each of these:
 // - needed.stet finds several winners from one placement. It's used at the start, whenever a trial
 //   fits, and after a replay. It asks blame.stet about lone items, and group_blame.stet about
-//   groups. The second cuts a block up with chain.stet, and fits the parts in with train.stet.
+//   groups. The second cuts a block up with breakdown.stet, and fits the parts in with train.stet.
 // - forecast.stet finds all the winners by binary search, though it can't always tell. It's tried
 //   once, at the first long run of drops, if many suspects are left.
 // - replay.stet makes the trials of a long run of drops more cheaply, with the help of

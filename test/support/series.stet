@@ -20,7 +20,7 @@ pub fn runs(count: Size, smallest: Size, largest: Size) -> List<List<Int>> {
 }
 
 // Puts each item but the first directly after the one before it.
-pub fn chain(items: [Int], priority: Int = 10) -> List<Instruction<Int>> {
+pub fn tie_together(items: [Int], priority: Int = 10) -> List<Instruction<Int>> {
   List.filled_by(items.size - 1, at => {
     Instruction { item: items[at + 1], action: :after(items[at]), priority }
   })

@@ -3,8 +3,9 @@
 import ../rule { Rule, Window }
 import ./train { Train }
 
-// Unlike a Block, it may have nowhere to start, as when its ties make a ring.
-pub type Chain { pub readonly size: Size, pub readonly starts: Window, remains: List<Remains> }
+// A block, and what remains of it without each rule. Unlike a Block, it may have nowhere to start,
+// as when its ties make a ring.
+pub type Breakdown { pub readonly size: Size, pub readonly starts: Window, remains: List<Remains> }
 
 // A block falls into two parts without a tie. Otherwise the second part is empty.
 type Remains { source: Size, parts: [Train; 2] }
@@ -18,7 +19,7 @@ fn Term.new(rule: Rule, offset: Int, size: Size) -> Term {
 }
 
 // `by_rank` has the rules on each item, for a list of `size` items.
-pub fn Chain.new(ranks: [Size], by_rank: Map<Size, List<Rule>>, size: Size) -> Chain {
+pub fn Breakdown.new(ranks: [Size], by_rank: Map<Size, List<Rule>>, size: Size) -> Breakdown {
   terms = terms_on(ranks, by_rank, size)
   is_ring = by_rank.get(ranks[0])?.any(rule => rule.demand is :after(_)) == true
 
@@ -36,7 +37,7 @@ pub fn Chain.new(ranks: [Size], by_rank: Map<Size, List<Rule>>, size: Size) -> C
   }
 
   starts = if is_ring { Window { first: 0, last: -1 } } else { earlier.intersection(later[0]) }
-  Chain { size: ranks.size, starts, remains }
+  Breakdown { size: ranks.size, starts, remains }
 }
 
 // Returns the terms from the top of the block down. It leaves out a tie that's given twice. Each
@@ -78,6 +79,6 @@ fn parts_without(
 }
 
 // Returns the sources of the rules that it would fit among these trains without.
-pub fn Chain.needed_among(self, trains: [Train]) -> List<Size> {
+pub fn Breakdown.needed_among(self, trains: [Train]) -> List<Size> {
   @remains.filter(left => Train {}.leaves_room_for(trains, left.parts)).map(left => left.source)
 }
