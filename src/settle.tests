@@ -1,15 +1,8 @@
-import ./rule { Demand, Window }
+import ./rows { inside, rules_of }
 
-fn inside(first: Int, last: Int) -> Demand { :inside(Window { first, last }) }
-
-// Each row is a rank and a demand on it, for a list of ten.
+// The rows are strongest first, for a list of ten.
 fn losers(rows: [(Size, Demand)]) -> List<(Size, List<Size>)> {
-  rules = List.filled_by(rows.size, source => {
-    (rank, demand) = rows[source]
-    Rule { source, rank, demand }
-  })
-
-  settle(rules, 10).verdicts.filter_map((loser, verdict) => {
+  settle(rules_of(rows), 10).verdicts.filter_map((loser, verdict) => {
     if verdict is :lost(winners) { (loser, winners) } else { none }
   })
 }

@@ -1,19 +1,14 @@
 // No outcome shows these shortcuts, only the time that blaming many items takes.
 
 import ../packing
+import ../rows { inside, others_and_last, rules_of }
 import ../rule { Demand }
 import ../trial
 
-fn inside(first: Int, last: Int) -> Demand { :inside(Window { first, last }) }
-
-// Each row is a rank and a demand on it, for a list of ten.
-fn rules_of(rows: [(Size, Demand)]) -> List<Rule> {
-  List.filled_by(rows.size, source => Rule { source, rank: rows[source].0, demand: rows[source].1 })
-}
-
+// The last row is the loser, in a list of ten.
 fn suspects_for_last(rows: [(Size, Demand)]) -> List<Size> {
-  rules = rules_of(rows)
-  without_idle(rules[rules.size - 1], rules[..rules.size - 1], 10).map(rule => rule.source)
+  (suspects, loser) = others_and_last(rows)
+  without_idle(loser, suspects, 10).map(rule => rule.source)
 }
 
 test "of two rules that each keep an item in a full stretch, the weaker is idle" {

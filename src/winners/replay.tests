@@ -1,31 +1,20 @@
 // No outcome shows this shortcut. winners.tests checks that it drops just what the searches would.
 
+import ../rows { inside, others_and_last, series_through }
 import ../rule { Demand }
 
-fn inside(first: Int, last: Int) -> Demand { :inside(Window { first, last }) }
-
-// Each row is a rank and a demand on it, for a list of ten. The last is the loser.
+// The last row is the loser, in a list of ten.
 fn dropped_for_last(rows: [(Size, Demand)], known: [Size] = []) -> List<Size> {
-  rules = List.filled_by(rows.size, source => {
-    Rule { source, rank: rows[source].0, demand: rows[source].1 }
-  })
-
-  dropped_next(rules[rules.size - 1], rules[..rules.size - 1], Set.of(known), 10)
+  (suspects, loser) = others_and_last(rows)
+  dropped_next(loser, suspects, Set.of(known), 10)
 }
 
-const series: List<(Size, Demand)> = [
-  (1, :after(0)),
-  (2, :after(1)),
-  (3, :after(2)),
-  (4, :after(3)),
-]
-
 test "a series is cut back until it no longer fills the loser's window" {
-  expect dropped_for_last([(0, inside(0, 0))] + series + [(9, inside(0, 2))]) == [3, 4]
+  expect dropped_for_last([(0, inside(0, 0))] + series_through(4) + [(9, inside(0, 2))]) == [3, 4]
 }
 
 test "it goes on past a rule that's known to be needed, and stops at one that isn't" {
-  rows = series + [(0, inside(0, 0)), (9, inside(0, 2))]
+  rows = series_through(4) + [(0, inside(0, 0)), (9, inside(0, 2))]
   expect dropped_for_last(rows).is_empty()
   expect dropped_for_last(rows, known: [4]) == [2, 3]
 }

@@ -1,12 +1,10 @@
 import random { Rng }
 
 import ../instruction { Count }
-import ../rule { Demand, Window }
+import ../rows { inside }
 import ../settle { settle }
 import ./forecast
 import ./replay
-
-fn inside(first: Int, last: Int) -> Demand { :inside(Window { first, last }) }
 
 // A loser may have several collisions, and callers rely on being told of the same one each time.
 // This is how it's chosen, with a search for every suspect and no shortcuts.
