@@ -2,7 +2,7 @@
 
 import pins { Arrangement, Instruction, any_distance }
 
-import ./support/series { ask_each, tie_together, numbers, runs }
+import ./support/series { ask_each, indexes, tie_together, numbers, runs }
 
 const item_count = 10_000
 const time_limit = 10s
@@ -21,8 +21,6 @@ fn Timer.arrange(edit self, name: Str, instructions: [Instruction<Int>]) -> Arra
 }
 
 fn confirm(is_right: Bool) { require is_right }
-
-fn indexes(first: Int, last: Int) -> List<Size> { numbers(first, last).map(index => Size(index)) }
 
 fn honors_first(count: Size, result: Arrangement<Int>) -> Bool {
   result.outcomes[..count].all(outcome => outcome is :honored)

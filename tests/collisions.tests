@@ -3,10 +3,8 @@
 
 import pins { any_distance }
 
-import ../test/support/series { ask_each, tie_together, numbers }
+import ../test/support/series { ask_each, indexes, tie_together, numbers }
 import ./letters { arranged, ask, spelled }
-
-fn indexes(first: Int, last: Int) -> List<Size> { numbers(first, last).map(index => Size(index)) }
 
 test "a pin whose item and place are both taken yields to the pin on its item" {
   result = arranged("abcdefgh", [ask('e', :pin(2), 9), ask('f', :pin(5), 5), ask('f', :pin(2))])

@@ -102,6 +102,13 @@ pub fn binding_miss(outcome: Outcome<Char>) -> Int? {
   }
 }
 
+// Returns the indexes of the honored and near instructions.
+pub fn binding_in(result: Arrangement<Char>) -> List<Size> {
+  List
+    .filled_by(result.outcomes.size, at => Size(at))
+    .filter(at => binding_miss(result.outcomes[at]) is not none)
+}
+
 // Gives most of the instructions some leeway, and has a few ask for places beyond the list.
 pub fn add_leeway(edit rng: Rng, edit instructions: List<Instruction<Char>>) {
   for edit one in instructions {

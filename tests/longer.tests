@@ -5,7 +5,7 @@
 import pins { Arrangement, Instruction }
 import random
 
-import ./letters { ask, binding_miss, place_below, without_leeway }
+import ./letters { ask, binding_in, binding_miss, place_below, without_leeway }
 
 fn drawn(seed: Int, has_leeway: Bool) -> (List<Char>, List<Instruction<Char>>) {
   var rng = random.new(seed)
@@ -17,13 +17,6 @@ fn drawn(seed: Int, has_leeway: Bool) -> (List<Char>, List<Instruction<Char>>) {
 
 fn can_all_hold(ranked: [Char], instructions: [Instruction<Char>]) -> Bool {
   pins.arrange(ranked, instructions).outcomes.all(outcome => outcome is :honored)
-}
-
-// Returns the indexes of the honored and near instructions.
-fn binding_in(result: Arrangement<Char>) -> List<Size> {
-  List
-    .filled_by(result.outcomes.size, at => Size(at))
-    .filter(at => binding_miss(result.outcomes[at]) is not none)
 }
 
 // Returns what the honored or near instructions at these indexes hold their items to.

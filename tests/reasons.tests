@@ -4,7 +4,7 @@
 import pins { Action, Arrangement, Count, Explanation, Instruction, Reason }
 import random { Rng }
 
-import ./letters { ask, binding_miss, is_within, lands_below, place_in, without_leeway }
+import ./letters { ask, binding_in, binding_miss, is_within, lands_below, place_in, without_leeway }
 
 // One call of `arrange`.
 data Call { ranked: List<Char>, instructions: List<Instruction<Char>>, result: Arrangement<Char> }
@@ -24,26 +24,19 @@ fn Call.was(self, letter: Char) -> Int { place_in(@ranked, letter) }
 
 fn Call.now(self, letter: Char) -> Int { place_in(@result.items, letter) }
 
-// The honored and near instructions.
-fn Call.binding(self) -> List<Size> {
-  List
-    .filled_by(@instructions.size, at => Size(at))
-    .filter(at => binding_miss(@result.outcomes[at]) is not none)
-}
-
 fn Call.miss_of(self, at: Size) -> Int {
   binding_miss(@result.outcomes[at]) else panic("instruction {at} doesn't bind")
 }
 
 // The honored instruction that puts this letter after another.
 fn Call.tie_of(self, letter: Char) -> Size? {
-  @binding()
+  binding_in(@result)
     .first_where(at => @instructions[at].item == letter and @instructions[at].action is :after(_))
 }
 
 // The binding instructions that limit the places of these letters.
 fn Call.limits_on(self, group: [Char]) -> List<Size> {
-  @binding()
+  binding_in(@result)
     .filter(at => group.has(@instructions[at].item) and @instructions[at].action is not :after(_))
 }
 
@@ -189,7 +182,7 @@ test "without groups, an instruction that gets the credit is enough or else is n
       if has_moved and Call.of(call.ranked, [cause]).now(letter) == call.now(letter) { continue }
 
       // Another that pushes the same way could stand in for it, so those go too.
-      others = call.binding()
+      others = binding_in(call.result)
         .map(index => call.instructions[index])
         .filter(other => other.item != letter or pushes_down(other) != pushes_down(cause))
       expect Call.of(call.ranked, others).now(letter) != call.now(letter)

@@ -1,10 +1,15 @@
-// Builds instructions on items that are numbers.
+// Builds instructions on items that are numbers, for the scripts in test/ and the tests in tests/.
 
 import pins { Action, Count, Instruction }
 
 // The numbers from `first` to `last`, both included.
 pub fn numbers(first: Int, last: Int) -> List<Int> {
   List.filled_by(last + 1 - first, at => first + at)
+}
+
+// The same, as an outcome lists them.
+pub fn indexes(first: Int, last: Int) -> List<Size> {
+  numbers(first, last).map(index => Size(index))
 }
 
 // Cuts the numbers from 1 on into runs, whose sizes go from `smallest` to `largest` in turn.
