@@ -2,22 +2,14 @@
 
 import pins { Arrangement, Instruction, any_distance }
 
-import ./support/series { ask_each, indexes, tie_together, numbers, runs }
+import ./support/series { ask_each, indexes, numbers, runs, tie_together }
+import ./support/timer { Timer }
 
 const item_count = 10_000
 const time_limit = 10s
 
-data TooSlow { calls: List<Text> }
-
-type Timer { too_slow: List<Text> = [] }
-
-fn Timer.arrange(edit self, name: Str, instructions: [Instruction<Int>]) -> Arrangement<Int> {
-  start = Clock.monotonic()
-  result = pins.arrange(numbers(1, item_count), instructions)
-  took = Clock.monotonic() - start
-  Console.print("{took.ms()} ms: {name}")
-  if took > time_limit { @too_slow.push(name) }
-  result
+fn timed(edit timer: Timer, name: Str, instructions: [Instruction<Int>]) -> Arrangement<Int> {
+  timer.arrange(name, numbers(1, item_count), instructions, :fixed(time_limit))
 }
 
 fn confirm(is_right: Bool) { require is_right }
@@ -30,7 +22,8 @@ fn place_of(item: Int, result: Arrangement<Int>) -> Int? { result.explain(item)?
 
 fn twelve_groups_among_near_pins(edit timer: Timer) {
   groups = runs(12, 2, 7)
-  result = timer.arrange(
+  result = timed(
+    edit timer,
     "twelve groups among near pins",
     groups.flat_map(group => tie_together(group))
       + ask_each(groups.map(group => group[0]), at => :keep_in_top(60 + 2 * at), 10)
@@ -49,7 +42,7 @@ fn twelve_groups_among_near_pins(edit timer: Timer) {
 fn lifts_within_a_series(edit timer: Timer) {
   items = numbers(1, 1500)
   result =
-    timer.arrange("lifts within a series", tie_together(items) + ask_each(items, _ => :lift(5)))
+    timed(edit timer, "lifts within a series", tie_together(items) + ask_each(items, _ => :lift(5)))
   confirm(result.items == numbers(1, item_count))
   confirm(honors_first(1500, result))
   confirm(result.outcomes[1500..].all(outcome => outcome is :yielded(_)))
@@ -63,7 +56,7 @@ fn series_pinned_first() -> List<Instruction<Int>> {
 
 fn boosts_against_a_series(edit timer: Timer) {
   boosts = ask_each(numbers(5001, 6000), _ => :keep_in_top(100))
-  result = timer.arrange("boosts against a series", series_pinned_first() + boosts)
+  result = timed(edit timer, "boosts against a series", series_pinned_first() + boosts)
   confirm(result.items == numbers(1, item_count))
   confirm(honors_first(1000, result))
   confirm(result.outcomes[1000..].all(outcome => outcome == :yielded(indexes(0, 98) + [999])))
@@ -71,7 +64,7 @@ fn boosts_against_a_series(edit timer: Timer) {
 
 fn near_pins_against_a_series(edit timer: Timer) {
   rivals = ask_each(numbers(5001, 5300), at => :pin(3 * at + 1), 0, any_distance)
-  result = timer.arrange("near pins against a series", series_pinned_first() + rivals)
+  result = timed(edit timer, "near pins against a series", series_pinned_first() + rivals)
   confirm(result.items[..1300] == numbers(1, 1000) + numbers(5001, 5300))
   confirm(result.items[1300..] == numbers(1001, 5000) + numbers(5301, item_count))
   confirm(honors_first(1000, result))
@@ -82,7 +75,8 @@ fn near_pins_against_a_series(edit timer: Timer) {
 
 fn small_groups_pinned_at_one_place(edit timer: Timer) {
   groups = runs(300, 1, 4)
-  result = timer.arrange(
+  result = timed(
+    edit timer,
     "small groups pinned at one place",
     groups.flat_map(group => tie_together(group))
       + ask_each(groups.map(group => group[0]), _ => :pin(5000), 0, any_distance),
@@ -105,5 +99,5 @@ fn main() {
   boosts_against_a_series(edit timer)
   near_pins_against_a_series(edit timer)
   small_groups_pinned_at_one_place(edit timer)
-  if not timer.too_slow.is_empty() { fail TooSlow { calls: timer.too_slow } }
+  timer.finish()
 }

@@ -4,28 +4,15 @@
 import pins { Instruction, any_distance }
 import random
 
-import ./support/series { ask_each, tie_together, numbers, runs }
-import ./support/yardstick
+import ./support/series { ask_each, numbers, runs, tie_together }
+import ./support/timer { Limit, Timer }
 
 const series_size = 320
 const max_yardsticks = 120
 
-data TooSlow { count: Int }
-
-type Judge { too_slow: Int = 0 }
-
-// Other scripts run beside this one, so a call that seems slow is timed a second time.
-fn Judge.time(edit self, name: Str, item_count: Size, instructions: [Instruction<Int>]) {
-  for _ in 0..2 {
-    limit = yardstick.measure(numbers(1, series_size)) * max_yardsticks
-    start = Clock.monotonic()
-    _ = pins.arrange(numbers(1, item_count), instructions)
-    took = Clock.monotonic() - start
-    Console.print("{took.ms()} of {limit.ms()} ms: {name}")
-    if took <= limit { return }
-  }
-
-  @too_slow += 1
+fn check_time(edit timer: Timer, name: Str, item_count: Size, instructions: [Instruction<Int>]) {
+  limit: Limit = :yardsticks(max_yardsticks, numbers(1, series_size))
+  _ = timer.arrange(name, numbers(1, item_count), instructions, limit)
 }
 
 // The order in which the instructions that tie a series together are passed.
@@ -84,13 +71,14 @@ fn Edit.instructions(self, items: [Int]) -> List<Instruction<Int>> {
   }
 }
 
-fn time_one_series(edit judge: Judge) {
+fn time_one_series(edit timer: Timer) {
   items = numbers(1, series_size)
   for tying in Tying.all {
     for holding in Holding.all {
       for bulk in Edit.all {
         // The list is too short to have room for a second copy of the series.
-        judge.time(
+        check_time(
+          edit timer,
           "{tying}, {holding}, {bulk}",
           series_size * 7 / 4,
           tying.links(items) + holding.instructions(items) + bulk.instructions(items),
@@ -100,11 +88,12 @@ fn time_one_series(edit judge: Judge) {
   }
 }
 
-fn time_small_groups(edit judge: Judge) {
+fn time_small_groups(edit timer: Timer) {
   for (smallest, largest) in [(1, 4), (2, 2), (2, 7)] {
     groups = runs(series_size / 2, smallest, largest)
     for place in [1, 2500, 5000] {
-      judge.time(
+      check_time(
+        edit timer,
         "groups of {smallest} to {largest} pinned at {place}",
         5000,
         groups.flat_map(group => tie_together(group))
@@ -114,11 +103,12 @@ fn time_small_groups(edit judge: Judge) {
   }
 }
 
-fn time_groups_among_pins(edit judge: Judge) {
+fn time_groups_among_pins(edit timer: Timer) {
   for count in [8, 10, 12] {
     groups = runs(count, 2, 7)
     for step in [7, 37] {
-      judge.time(
+      check_time(
+        edit timer,
         "{count} groups among pins {step} apart",
         5000,
         groups.flat_map(group => tie_together(group))
@@ -130,9 +120,10 @@ fn time_groups_among_pins(edit judge: Judge) {
 }
 
 fn main() {
-  var judge = Judge {}
-  time_one_series(edit judge)
-  time_small_groups(edit judge)
-  time_groups_among_pins(edit judge)
-  if judge.too_slow > 0 { fail TooSlow { count: judge.too_slow } }
+  // Other scripts run beside this one, so a call that seems slow is timed a second time.
+  var timer = Timer { tries: 2 }
+  time_one_series(edit timer)
+  time_small_groups(edit timer)
+  time_groups_among_pins(edit timer)
+  timer.finish()
 }

@@ -4,7 +4,7 @@
 import pins { Action, Count, Instruction, any_distance }
 import random { Rng }
 
-import ./support/yardstick
+import ./support/timer { Limit, Timer }
 
 const item_count = 5000
 const category_size = 500
@@ -15,8 +15,6 @@ const max_yardsticks_with_leeway = 100
 
 // What an editor does to each item of a category.
 type Edit = ask(Action<Int>) | pin_every(Size) | group_by(Size) | pair_two | all(List<Edit>)
-
-data TooSlow { first: Edit, second: Edit, leeway: Count }
 
 fn Edit.actions_for(self, at: Size, items: [Int]) -> List<Action<Int>> {
   match self {
@@ -89,7 +87,7 @@ fn pairs_of_edits() -> List<(Edit, Edit)> {
   pairs + crowded_pairs
 }
 
-fn check_time(first: Edit, second: Edit, leeway: Count, edit rng: Rng) {
+fn check_time(edit timer: Timer, first: Edit, second: Edit, leeway: Count, edit rng: Rng) {
   ranked = List.filled_by(item_count, rank => Int(rank))
   var shuffled = copy ranked
   rng.shuffle(edit shuffled)
@@ -97,16 +95,16 @@ fn check_time(first: Edit, second: Edit, leeway: Count, edit rng: Rng) {
     + second.instructions_for(shuffled.last_items(category_size), leeway)
 
   yardsticks = if leeway == 0 { max_yardsticks } else { max_yardsticks_with_leeway }
-  limit = yardstick.measure(shuffled.first_items(category_size)) * yardsticks
-  start = Clock.monotonic()
-  _ = pins.arrange(ranked, instructions)
-  took = Clock.monotonic() - start
-  Console.print("{took.ms()} of {limit.ms()} ms: {first} and {second}, with leeway {leeway}")
-  if took > limit { fail TooSlow { first, second, leeway } }
+  limit: Limit = :yardsticks(yardsticks, shuffled.first_items(category_size))
+  _ = timer.arrange("{first} and {second}, with leeway {leeway}", ranked, instructions, limit)
 }
 
 fn main() {
-  var rng = random.new(1)
-  for (first, second) in pairs_of_edits() { check_time(first, second, 0, edit rng) }
-  for (first, second) in near_pairs { check_time(first, second, any_distance, edit rng) }
+  var timer = Timer {}, rng = random.new(1)
+  for (first, second) in pairs_of_edits() { check_time(edit timer, first, second, 0, edit rng) }
+  for (first, second) in near_pairs {
+    check_time(edit timer, first, second, any_distance, edit rng)
+  }
+
+  timer.finish()
 }

@@ -3,7 +3,7 @@
 
 import pins { any_distance }
 
-import ../test/support/series { ask_each, indexes, tie_together, numbers }
+import ../test/support/series { ask_each, indexes, numbers, tie_together }
 import ./letters { arranged, ask, spelled }
 
 test "a pin whose item and place are both taken yields to the pin on its item" {
