@@ -1,10 +1,22 @@
 # pins
 
-A Stet package that applies an editor's pins, boosts, burials and keep-together instructions to a
-ranked list. It settles their collisions by priority, reports what came of each one, and explains
-each item's final place.
+Editors like to adjust an automatic ranking by hand, and their instructions often collide. This Stet
+package applies their pins, boosts, burials and keep-together instructions to a ranked list. It
+settles the collisions by priority, reports what came of each instruction, and explains each item's
+final place.
 
-Add it to your project with `stet add DIR editorial/pins`, where DIR is this folder.
+## Getting started
+
+These commands make a project and add the package to it. DIR is the full path of the folder that
+holds this README. If you already have a project, run just the last one there.
+
+```sh
+stet new shop tool empty
+cd shop
+stet add DIR editorial/pins
+```
+
+The package's main job is done by `pins.arrange`. Save this program as src/main.stet:
 
 ```stet
 import editorial/pins { Instruction }
@@ -24,6 +36,9 @@ fn main() {
 }
 ```
 
+Then run it with `stet run`. It prints the final list, the outcome of each instruction, and the
+explanation of one item:
+
 ```text
 kettle, teapot, toaster, blender, whisk
 instruction 0: yielded to instruction 1
@@ -33,11 +48,11 @@ instruction 2: the ranking has no juicer
 ```
 
 An item is anything that can be a Map's key, such as a name or an id. `arrange` fails with
-`DuplicateItem` if the ranking has one twice. demo/main.stet is a longer example.
+`DuplicateItem` if the ranking has one twice. There is a longer example in demo/main.stet.
 
 ## Instructions
 
-Places count from 1.
+An instruction names an item and one of these actions. Places count from 1.
 
 | Action | The item has to be |
 |-|-|
@@ -48,14 +63,18 @@ Places count from 1.
 | `:keep_out_of_top(10)` | below the first ten places |
 | `:after(other)` | directly after `other` |
 
-A higher priority is stronger, and of two equal ones the earlier instruction is. Taking the
-strongest first, `arrange` honors each instruction that *some* list can meet along with those
-that bind so far, which are the honored and near ones. So a lifted item goes one place higher if
-that lets a weaker pin hold too.
+Items that `:after` instructions would put one after another are a *series*. Items that really are
+kept together, because those instructions were honored, are a *group*. A group moves as one: an item
+that follows another goes to its leader, and a pin on either moves both.
 
-It then gives each near pin its side, and fills the list from the top, giving each place to the
-best-ranked item that can have it. An item that follows another goes to its leader, and a pin on
-either moves both.
+A higher priority is stronger, and of two equal ones the earlier instruction is. An instruction is
+*honored* if it holds in full, and *near* if it misses by no more than you allow (see Leeway). In
+either case it's *binding*, and only a binding instruction has any effect.
+
+Taking the strongest first, `arrange` honors each instruction that *some* list can meet along with
+the binding ones so far. So a lifted item goes one place higher if that lets a weaker pin hold too.
+It then puts each near pin above or below its place, and fills the list from the top, giving each
+place to the best-ranked item that can have it.
 
 `result.outcomes` has one of these for each instruction, in the order that you passed them:
 
@@ -67,19 +86,19 @@ either moves both.
 | `:absent(items)` | It names these items, which aren't in the ranking. |
 | `:impossible` | No list of these items comes within its leeway, as with a pin past the end that has none. |
 
-Only an honored or near instruction has any effect. An outcome lists its indexes strongest first.
+An outcome lists its indexes strongest first.
 
 ## Leeway
 
 An instruction is all or nothing unless you give it a `leeway`, which is the most places by which it
-may miss. `pins.any_distance` allows any miss.
+may miss. `pins.any_distance` allows any miss. Try these instructions in the program above:
 
 ```stet
-result = pins.arrange(ranked, [
+instructions: List<Instruction<Text>> = [
   Instruction { item: "kettle", action: :pin(1), priority: 9 },
   Instruction { item: "teapot", action: :lift(5), leeway: pins.any_distance },
   Instruction { item: "whisk", action: :pin(2), leeway: 1 },
-])
+]
 ```
 
 ```text
@@ -87,6 +106,7 @@ kettle, teapot, whisk, toaster, blender
 instruction 0: honored
 instruction 1: missed by 1, held back by instruction 0
 instruction 2: missed by 1, held back by instruction 0 and instruction 1
+4. toaster (was 2): passed by whisk, teapot
 ```
 
 - **The miss** is the distance from the item's place to the nearest one that the instruction asks
@@ -112,7 +132,7 @@ that instruction's, as in "3. whisk (was 4): pinned at 2, but missed by 1". Othe
 | Reason | Meaning |
 |-|-|
 | `:instructed(index, instruction)` | This instruction on the item put it there. |
-| `:carried(index, instruction)` | It leads some items that are kept together, and this instruction on one of them put it there. |
+| `:carried(index, instruction)` | It leads a group, and this instruction on another of its items put it there. |
 | `:found_room(index, instruction)` | This instruction gives it a follower, and they went where there was room to stay together. |
 | `:pushed_down(items)` | No instruction placed it, but these lower-ranked items are now above it. |
 | `:moved_up(items)` | No instruction placed it, but these higher-ranked items are now below it. |
@@ -130,80 +150,39 @@ don't always tell whether the item would move without the instruction. NOTES.md 
 
 ## Speed
 
-| Items | Random instructions | Time |
-|-|-|-|
-| 1,000 | 50 | 0.5 ms |
-| 1,000,000 | 1,000 | 0.3 s, in 85 MB |
-| 100,000 | 10,000 | 36 s |
+Most calls are quick. A thousand items under 50 random instructions take half a millisecond, and a
+million items under 1,000 take 0.3 s. With one group or none, the time grows with about the square
+of the number of instructions. So a bulk edit of a thousand or two takes seconds, and 10,000 random
+instructions take about half a minute. Near instructions take several times as long as others.
 
-With no kept-together group, the time grows with about the square of the number of instructions.
-Keeping 3,000 items out of the top ten takes a second, and asking for 2,000 in the top thousand
-takes half of one. That goes for one group too, however long, apart from the slow calls below. Among
-10,000 items:
+Three kinds of call can take minutes:
 
-| Instructions | Time |
-|-|-|
-| A group of 1,500, with each of its items lifted | 2 s |
-| The same with a group of 6,000 | 30 s |
-| A group of 1,000 pinned first, and 1,000 others asked for in the top hundred | 1 s |
+1. **Many groups compete for places.** Fitting groups between pins is bin packing, and the package
+   searches for the exact answer, so even a short list can be slow. Among a few hundred pins, eight
+   groups have taken 9 s, twelve have taken 56 s, and thirteen were stopped after 150 s. Set a time
+   limit from about eight groups.
+2. **One long group's items each collide with many others.** If hundreds of them have instructions
+   that lose, and each could be blamed on many different sets of other items, choosing the sets can
+   take the cube of the number of instructions, or more. A group of 800 has taken 64 s, and one of
+   4,000 has taken 155 s. Set a time limit if a group of several hundred shares its places with
+   hundreds of other instructed items.
+3. **One series is really many groups.** A series counts as several groups if some of its `:after`
+   instructions yield, or aren't taken in the series' own order, and those groups can compete like
+   any others. One that filled a list of 120 has taken most of a minute. Give a series' `:after`
+   instructions in order, at one priority that's above the rest, or else set a time limit.
 
-A near instruction takes a few more searches, and its outcome can name every stronger one. With any
-leeway, among 10,000 items:
+Always set a time limit if strangers write the instructions. The package has none of its own, so
+add `import tasks` and make the call like this. It fails with a `tasks.StopReport` if time runs out.
 
-| Instructions | Time |
-|-|-|
-| 500 pinned at one place | 0.1 s |
-| 1,000 sent to the bottom | 1 s |
-| 2,000 asked for in the top hundred | 3 s |
-| The same, ten of which have a follower | 6 s |
-| 2,000 pinned at random in the top thousand | 11 s |
-| 300 pinned against a pinned group of 1,000 | 0.5 s |
-| 300 pinned among twelve small groups that are kept near the top | 2 s |
-| 300 pinned at one place, each with up to three followers | 1 s |
-| The same with 1,000 | 21 s |
-
-### Calls that can take minutes
-
-There's no built-in limit. Call `arrange` inside `tasks.isolated` with a CPU limit if strangers
-write the instructions, or if your editors could make one of these three kinds of call. **The fewest
-groups seen to take minutes is one** for the second kind, and thirteen for the first, where twelve
-took nearly a minute.
-
-**Groups that compete for places.** Fitting groups between pins is bin packing, and the package
-searches for the exact answer, so its worst case is exponential. The list needn't be long. Set a
-limit from about eight groups:
-
-| Groups | Usual time | Worst seen |
-|-|-|-|
-| 2 to 8 of up to 60 items, kept in the top few hundred among up to 300 pins with leeway | 50 ms | 9 s |
-| 9 to 12 of those | 1 s | 56 s |
-| 13 to 18 of those | 3 s | stopped after 150 s, with 13 |
-| 24 that fill most of a list of 200, with every twentieth place pinned | 2 ms | 8 s |
-| About 40 that fill a list of 300, pinned in the same way | 50 ms | stopped after a minute |
-| About 70, each with a range within the top hundred, among twenty pins | under 1 s | 10 s |
-| 300 in the top thousand | | stopped after 20 s |
-
-**One long group whose items each collide with many others.** If hundreds of a group's items have
-instructions that lose, and each could be blamed on many different sets of other items, choosing the
-set can take the cube of the number of instructions, or more. Most such calls are quick, but set a
-limit if a group of several hundred shares its places with hundreds of other instructed items:
-
-| A group of | The other items | Each of the group's items | Time |
-|-|-|-|-|
-| 1,000 | 500 fill the top 500 | is asked for in the top 100 | 3 s |
-| 4,000 | 2,000 fill the top 2,000 | is asked for in the top 400 | 155 s |
-| 800 | 400 are pinned at random in the top 3,200 | is asked for in the top 400, with any leeway | 64 s |
-
-**One series that's really many groups.** A series falls into several groups if some of its `:after`
-instructions yield. It's also several for a while if they aren't taken in the series' own order.
-Those groups can compete like any others: one series that filled a list of 120, tied in random order
-among pins, took most of a minute. So give a series' `:after` instructions in order, at one priority
-that's above the rest.
+```stet
+limits = tasks.Limits { cpu: :total(2s) }
+result = tasks.isolated(limits: limits, () => pins.arrange(ranked, instructions))
+```
 
 ## What's proved, and what's tested
 
-The proofs cover calls that return, on items that are Ints or Texts. Below, an instruction is
-*binding* if it's honored or near. A list *keeps* it if it holds there, or is within its miss.
+The proofs cover calls that return, on items that are Ints or Texts. Below, a list *keeps* a
+binding instruction if the instruction holds there, or is within its miss.
 
 **Checked on every call.** The code that fills the list isn't proved. Instead, `arrange` checks the
 list before returning it, and would panic if it failed. A list that passes is proved to keep these
@@ -260,4 +239,5 @@ to 26, they're tested by arranging again with instructions added or taken away. 
 with a model of their own.
 
 The claims are in pins.stet and proved.stet, and the lemmas behind them are in src/proofs/. The
-proofs assume the claims of Stet's own libraries.
+proofs assume the claims of Stet's own libraries. To check it all, run `stet prove --thorough` and
+then `stet test --thorough --scripts` in this folder.
